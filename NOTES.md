@@ -1,0 +1,22 @@
+# Notes
+
+## Open questions about the spec
+- **May a label set be empty?** Here it may, when the model gives every label less weight than the
+  cutoff asks for. That's the standard method, and an audit counts it as a miss. Always adding the
+  model's best guess would also keep the guarantee, but would cover more than was asked for.
+- **What does a group get if calibration never saw it?** Here it has too few examples, so it gets an
+  unbounded range or every label. Borrowing the other groups' cutoff would promise nothing for it.
+
+## Rules that must always hold
+1. The cutoff's rank is exact. With n examples it's ⌈(n + 1) × coverage⌉, and rounding never moves it.
+2. I get the coverage that I asked for: an outcome that's no more wrong than the cutoff is in its
+   range or set, even at a tie.
+3. With too few examples, I get an unbounded range or every label, and never a guess.
+4. Asking for higher coverage never shrinks a range or removes a label.
+5. When I ask for groups, my group's answers depend only on my group's examples.
+6. An audit counts just what I'd have been told, and counts each example once.
+7. A bad number is refused, and never skipped or turned into an answer.
+
+## Other rules
+- Coverage is above 0 and at most 1, with up to 18 decimal places. A coverage of 1 always has too
+  few examples.

@@ -1,0 +1,2 @@
+# conformal
+Wraps any model's outputs in ranges or label sets that are calibrated on its held-out errors.
