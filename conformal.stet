@@ -2,4 +2,4 @@
 
 pub module
 
-part coverage
+part coverage, cutoff, faults

@@ -1,0 +1,20 @@
+// Why input is refused. Skipping a bad example would bias the cutoff, so the whole call fails.
+
+part of conformal
+
+pub type Fault = not_a_number
+
+// `index` is the position of the first bad example, counting from 0.
+pub data BadExample { index: Size, fault: Fault }
+
+Fault is Shown {
+  fn text(self) -> Text {
+    match self {
+      :not_a_number => "a number is NaN"
+    }
+  }
+}
+
+BadExample is Shown {
+  fn text(self) -> Text { "in the example at index {@index}, {@fault}" }
+}
