@@ -2,7 +2,7 @@
 
 part of conformal
 
-pub type Fault = not_a_number
+pub type Fault = not_a_number | infinite
 
 // `index` is the position of the first bad example, counting from 0.
 pub data BadExample { index: Size, fault: Fault }
@@ -11,6 +11,7 @@ Fault is Shown {
   fn text(self) -> Text {
     match self {
       :not_a_number => "a number is NaN"
+      :infinite => "a prediction or an outcome is infinite"
     }
   }
 }

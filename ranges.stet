@@ -1,0 +1,77 @@
+// Ranges around the predictions of a model that guesses a number.
+
+part of conformal
+
+// A prediction that the model made for something it wasn't trained on, and what really happened.
+pub data NumberExample { prediction: F64, outcome: F64 }
+
+// Both ends are included. An unbounded range runs from minus infinity to infinity.
+pub data Range { low: F64, high: F64 }
+
+pub fn Range.has(self, outcome: F64) -> Bool { @low <= outcome <= @high }
+
+pub fn Range.width(self) -> F64 { @high - @low }
+
+pub fn Range.is_unbounded(self) -> Bool { @low == -F64.infinity() and @high == F64.infinity() }
+
+Range is Shown {
+  fn text(self) -> Text {
+    if @is_unbounded() { "unbounded" } else { "{@low} to {@high}" }
+  }
+}
+
+// Turns a model's predictions into ranges. It keeps none of the examples.
+pub type RangePredictor { pub readonly cutoff: Cutoff }
+
+// Learns how far off the model tends to be. It fails if a number is NaN or infinite.
+pub fn RangePredictor.calibrate(examples: [NumberExample], coverage: Coverage) -> RangePredictor
+    fails BadExample {
+  claim succeeds == examples.all(e => e.prediction.is_finite() and e.outcome.is_finite())
+  claim if succeeds {
+    is_cutoff(result.cutoff, examples.map(e => e.score()), coverage)
+  }
+
+  check_number_examples(examples)
+  RangePredictor { cutoff: pick_cutoff(examples.map(example => example.score()), coverage) }
+}
+
+// Returns the range for a new prediction. It fails if that's NaN or infinite.
+pub fn RangePredictor.predict(self, prediction: F64) -> Range fails Fault {
+  claim succeeds == prediction.is_finite()
+
+  if number_fault(prediction) is some(fault) { fail fault }
+  range_around(prediction, @cutoff.score)
+}
+
+fn range_around(prediction: F64, margin: F64) -> Range {
+  Range { low: prediction - margin, high: prediction + margin }
+}
+
+// Returns the distance from the prediction to the outcome. Rounding can leave that just too short
+// to reach back to the outcome, and then every tie with the cutoff would be a miss. So such a
+// distance is rounded up instead.
+fn NumberExample.score(self) -> F64 {
+  claim if @prediction.is_finite() and @outcome.is_finite() {
+    range_around(@prediction, result).has(@outcome)
+  }
+
+  distance = (@outcome - @prediction).abs()
+  if range_around(@prediction, distance).has(@outcome) { return distance }
+
+  rounded_up = distance.nextafter(F64.infinity())
+  if range_around(@prediction, rounded_up).has(@outcome) { return rounded_up }
+  panic("a finite example's distance, rounded up, reaches its outcome")
+}
+
+fn check_number_examples(examples: [NumberExample]) fails BadExample {
+  claim succeeds == examples.all(e => e.prediction.is_finite() and e.outcome.is_finite())
+
+  for index, example in examples {
+    fault = number_fault(example.prediction) else number_fault(example.outcome)
+    if fault is some(found) { fail BadExample { index, fault: found } }
+  }
+}
+
+fn number_fault(number: F64) -> Fault? {
+  if number.is_nan() { :not_a_number } else if number.is_finite() { none } else { :infinite }
+}

@@ -1,0 +1,69 @@
+fn off_by(errors: [F64]) -> List<NumberExample> {
+  errors.map(error => NumberExample { prediction: 100.0, outcome: 100.0 + error })
+}
+
+test "a range reaches as far as the error at the rank, on both sides" {
+  examples = off_by([3.0, -1.0, -4.0, 2.0])
+  expect RangePredictor.calibrate(examples, 0.6).predict(10.0) == Range { low: 7.0, high: 13.0 }
+
+  range = RangePredictor.calibrate(examples, 0.8).predict(10.0)
+  expect "{range}" == "6 to 14" and range.width() == 8.0
+  expect range.has(6.0) and range.has(14.0) and not range.has(14.001)
+}
+
+test "too few examples give an unbounded range" {
+  range = RangePredictor.calibrate(off_by(List.filled(each(0..9), 1.0)), 0.9).predict(10.0)
+  expect range.is_unbounded() and range.has(F64.max_value())
+  expect "{range}" == "unbounded"
+}
+
+test "a perfect model gets a single point" {
+  expect RangePredictor.calibrate(off_by([0.0]), 0.5).predict(3.0) == Range { low: 3.0, high: 3.0 }
+}
+
+fn covers_its_own_repeat(prediction: F64, outcome: F64) -> Bool {
+  predictor = RangePredictor.calibrate([NumberExample { prediction, outcome }], 0.5)
+  predictor.predict(prediction).has(outcome)
+}
+
+test "a tie with the cutoff is covered where plain subtraction would lose it" {
+  expect 0.2 + (0.9 - 0.2) < 0.9
+  expect covers_its_own_repeat(0.2, 0.9)
+}
+
+test "a tie is covered for numbers with one decimal place" {
+  for prediction in -100..=100 {
+    for outcome in -100..=100 {
+      expect covers_its_own_repeat(F64(prediction) / 10.0, F64(outcome) / 10.0)
+    }
+  }
+}
+
+test "a tie is covered for any finite numbers" (prediction: F64, outcome: F64) {
+  if prediction.is_finite() and outcome.is_finite() {
+    expect covers_its_own_repeat(prediction, outcome)
+  } else {
+    expect covers_its_own_repeat(prediction, outcome) fails BadExample { index: 0, .. }
+  }
+}
+
+test "a tie is covered at the ends of the floats" {
+  extremes = [F64.max_value(), -F64.max_value(), F64.from_bits(1), -0.0, 1.0, 1e16]
+  expect covers_its_own_repeat(extremes[each(0..6)], extremes[each(0..6)])
+}
+
+test "numbers that aren't finite are refused" {
+  expect RangePredictor.calibrate(off_by([1.0, F64.nan()]), 0.5) fails BadExample {
+    index: 1,
+    fault: :not_a_number,
+  }
+
+  expect RangePredictor.calibrate(
+    [NumberExample { prediction: F64.infinity(), outcome: 1.0 }],
+    0.5,
+  ) fails BadExample { index: 0, fault: :infinite }
+
+  predictor = RangePredictor.calibrate(off_by([1.0]), 0.5)
+  expect predictor.predict(F64.nan()) fails :not_a_number
+  expect predictor.predict(-F64.infinity()) fails :infinite
+}
