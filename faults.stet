@@ -2,7 +2,7 @@
 
 part of conformal
 
-pub type Fault = not_a_number | infinite
+pub type Fault = not_a_number | infinite | no_such_label
 
 // `index` is the position of the first bad example, counting from 0.
 pub data BadExample { index: Size, fault: Fault }
@@ -12,6 +12,7 @@ Fault is Shown {
     match self {
       :not_a_number => "a number is NaN"
       :infinite => "a prediction or an outcome is infinite"
+      :no_such_label => "the true label has no weight"
     }
   }
 }

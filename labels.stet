@@ -1,0 +1,70 @@
+// Sets of labels for a model that picks among them. The model gives each label a weight, which is
+// higher if it's more likely: a probability, a logit or a count of votes. A label is its position
+// among the weights, counting from 0.
+
+part of conformal
+
+// The weights that the model gave for something it wasn't trained on, and the true label.
+pub data LabelExample { weights: List<F64>, label: Int }
+
+// Turns a model's weights into sets of labels. It keeps none of the examples.
+pub type LabelPredictor { pub readonly cutoff: Cutoff }
+
+// Learns how little weight the model tends to give the true label. It fails if a weight is NaN, or
+// if a true label isn't the position of a weight.
+pub fn LabelPredictor.calibrate(examples: [LabelExample], coverage: Coverage) -> LabelPredictor
+    fails BadExample {
+  claim succeeds == examples.all(e => e.is_valid())
+  claim if succeeds {
+    is_cutoff(result.cutoff, examples.map(e => e.score()), coverage)
+  }
+
+  check_label_examples(examples)
+  LabelPredictor { cutoff: pick_cutoff(examples.map(example => example.score()), coverage) }
+}
+
+// Returns the labels that have enough weight, in rising order of position. There may be none. It
+// fails if a weight is NaN.
+pub fn LabelPredictor.predict(self, weights: [F64]) -> List<Int> fails Fault {
+  claim fails == weights.any(weight => weight.is_nan())
+  claim if succeeds {
+    every label: Int {
+      result.has(label) == (0 <= label < weights.size and -weights[label] <= @cutoff.score)
+    }
+  }
+
+  if weights.any(weight => weight.is_nan()) { fail :not_a_number }
+  labels_within(weights, @cutoff.score)
+}
+
+fn labels_within(weights: [F64], cutoff: F64) -> List<Int> {
+  var labels = List<Int>()
+  for label, weight in weights {
+    if weight_score(weight) <= cutoff { labels.push(label) }
+  }
+
+  labels
+}
+
+// This ranks as the usual 1 - probability does, but never rounds, so tiny weights stay distinct.
+fn weight_score(weight: F64) -> F64 { -weight }
+
+fn LabelExample.score(self) -> F64 { weight_score(@weights[@label]) }
+
+spec fn LabelExample.is_valid(self) -> Bool {
+  0 <= @label < @weights.size and every weight in @weights { not weight.is_nan() }
+}
+
+fn check_label_examples(examples: [LabelExample]) fails BadExample {
+  claim succeeds == examples.all(e => e.is_valid())
+
+  for index, example in examples {
+    if example.weights.any(weight => weight.is_nan()) {
+      fail BadExample { index, fault: :not_a_number }
+    }
+
+    if example.weights.get(example.label) is none {
+      fail BadExample { index, fault: :no_such_label }
+    }
+  }
+}
