@@ -20,3 +20,5 @@
 ## Other rules
 - Coverage is above 0 and at most 1, with up to 18 decimal places. A coverage of 1 always has too
   few examples.
+- Groups are compared by their exact text, so "North" and "north" are two groups. An example or a
+  prediction that names no group is in the group "".

@@ -2,4 +2,4 @@
 
 pub module
 
-part coverage, cutoff, faults, labels, ranges
+part coverage, cutoff, faults, groups, labels, ranges

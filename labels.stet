@@ -5,36 +5,46 @@
 part of conformal
 
 // The weights that the model gave for something it wasn't trained on, and the true label.
-pub data LabelExample { weights: List<F64>, label: Int }
+pub data LabelExample { weights: List<F64>, label: Int, group: Text = "" }
 
 // Turns a model's weights into sets of labels. It keeps none of the examples.
-pub type LabelPredictor { pub readonly cutoff: Cutoff }
+pub type LabelPredictor { cutoffs: Cutoffs }
 
 // Learns how little weight the model tends to give the true label. It fails if a weight is NaN, or
 // if a true label isn't the position of a weight.
-pub fn LabelPredictor.calibrate(examples: [LabelExample], coverage: Coverage) -> LabelPredictor
-    fails BadExample {
+pub fn LabelPredictor.calibrate(
+  examples: [LabelExample],
+  coverage: Coverage,
+  grouping: Grouping = :pooled,
+) -> LabelPredictor fails BadExample {
   claim succeeds == examples.all(e => e.is_valid())
   claim if succeeds {
-    is_cutoff(result.cutoff, examples.map(e => e.score()), coverage)
+    every group: Text {
+      scores = scores_for(group, examples.map(e => e.scored()), grouping)
+      is_cutoff(result.cutoff(group), scores, coverage)
+    }
   }
 
   check_label_examples(examples)
-  LabelPredictor { cutoff: pick_cutoff(examples.map(example => example.score()), coverage) }
+  scored = examples.map(example => example.scored())
+  LabelPredictor { cutoffs: Cutoffs.pick(scored, coverage, grouping) }
 }
+
+// Returns the cutoff that a group's predictions get, and how many examples it came from.
+pub fn LabelPredictor.cutoff(self, group: Str = "") -> Cutoff { @cutoffs.for_group(group) }
 
 // Returns the labels that have enough weight, in rising order of position. There may be none. It
 // fails if a weight is NaN.
-pub fn LabelPredictor.predict(self, weights: [F64]) -> List<Int> fails Fault {
+pub fn LabelPredictor.predict(self, weights: [F64], group: Str = "") -> List<Int> fails Fault {
   claim fails == weights.any(weight => weight.is_nan())
   claim if succeeds {
     every label: Int {
-      result.has(label) == (0 <= label < weights.size and -weights[label] <= @cutoff.score)
+      result.has(label) == (0 <= label < weights.size and -weights[label] <= @cutoff(group).score)
     }
   }
 
   if weights.any(weight => weight.is_nan()) { fail :not_a_number }
-  labels_within(weights, @cutoff.score)
+  labels_within(weights, @cutoff(group).score)
 }
 
 fn labels_within(weights: [F64], cutoff: F64) -> List<Int> {
@@ -48,6 +58,8 @@ fn labels_within(weights: [F64], cutoff: F64) -> List<Int> {
 
 // This ranks as the usual 1 - probability does, but never rounds, so tiny weights stay distinct.
 fn weight_score(weight: F64) -> F64 { -weight }
+
+fn LabelExample.scored(self) -> Scored { Scored { group: @group, score: @score() } }
 
 fn LabelExample.score(self) -> F64 { weight_score(@weights[@label]) }
 

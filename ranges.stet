@@ -3,7 +3,7 @@
 part of conformal
 
 // A prediction that the model made for something it wasn't trained on, and what really happened.
-pub data NumberExample { prediction: F64, outcome: F64 }
+pub data NumberExample { prediction: F64, outcome: F64, group: Text = "" }
 
 // Both ends are included. An unbounded range runs from minus infinity to infinity.
 pub data Range { low: F64, high: F64 }
@@ -21,31 +21,43 @@ Range is Shown {
 }
 
 // Turns a model's predictions into ranges. It keeps none of the examples.
-pub type RangePredictor { pub readonly cutoff: Cutoff }
+pub type RangePredictor { cutoffs: Cutoffs }
 
 // Learns how far off the model tends to be. It fails if a number is NaN or infinite.
-pub fn RangePredictor.calibrate(examples: [NumberExample], coverage: Coverage) -> RangePredictor
-    fails BadExample {
+pub fn RangePredictor.calibrate(
+  examples: [NumberExample],
+  coverage: Coverage,
+  grouping: Grouping = :pooled,
+) -> RangePredictor fails BadExample {
   claim succeeds == examples.all(e => e.prediction.is_finite() and e.outcome.is_finite())
   claim if succeeds {
-    is_cutoff(result.cutoff, examples.map(e => e.score()), coverage)
+    every group: Text {
+      scores = scores_for(group, examples.map(e => e.scored()), grouping)
+      is_cutoff(result.cutoff(group), scores, coverage)
+    }
   }
 
   check_number_examples(examples)
-  RangePredictor { cutoff: pick_cutoff(examples.map(example => example.score()), coverage) }
+  scored = examples.map(example => example.scored())
+  RangePredictor { cutoffs: Cutoffs.pick(scored, coverage, grouping) }
 }
 
+// Returns the cutoff that a group's predictions get, and how many examples it came from.
+pub fn RangePredictor.cutoff(self, group: Str = "") -> Cutoff { @cutoffs.for_group(group) }
+
 // Returns the range for a new prediction. It fails if that's NaN or infinite.
-pub fn RangePredictor.predict(self, prediction: F64) -> Range fails Fault {
+pub fn RangePredictor.predict(self, prediction: F64, group: Str = "") -> Range fails Fault {
   claim succeeds == prediction.is_finite()
 
   if number_fault(prediction) is some(fault) { fail fault }
-  range_around(prediction, @cutoff.score)
+  range_around(prediction, @cutoff(group).score)
 }
 
 fn range_around(prediction: F64, margin: F64) -> Range {
   Range { low: prediction - margin, high: prediction + margin }
 }
+
+fn NumberExample.scored(self) -> Scored { Scored { group: @group, score: @score() } }
 
 // Returns the distance from the prediction to the outcome. Rounding can leave that just too short
 // to reach back to the outcome, and then every tie with the cutoff would be a miss. So such a

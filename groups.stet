@@ -1,0 +1,61 @@
+// Keeps one cutoff for everyone, or one for each group.
+
+part of conformal
+
+// With `pooled`, the coverage holds on average over all groups, and a hard group may get much less.
+// With `per_group`, it holds in each group, and each needs enough examples of its own.
+pub type Grouping = pooled | per_group
+
+// All that calibration needs to know about an example.
+data Scored { group: Str, score: F64 }
+
+// `others` is for any group that isn't in `by_group`, which is every group if they're pooled.
+type Cutoffs { by_group: Map<Text, Cutoff>, others: Cutoff }
+
+// The scores that decide a group's cutoff.
+spec fn scores_for(group: Str, scored: [Scored], grouping: Grouping) -> [F64] {
+  match grouping {
+    :pooled => scored.map(example => example.score)
+    :per_group => scored.filter(example => example.group == group).map(example => example.score)
+  }
+}
+
+fn Cutoffs.pick(scored: [Scored], coverage: Coverage, grouping: Grouping) -> Cutoffs {
+  proved require every example in scored { not example.score.is_nan() }
+  claim every group: Text {
+    is_cutoff(result.for_group(group), scores_for(group, scored, grouping), coverage)
+  }
+
+  match grouping {
+    :pooled => Cutoffs { by_group: Map(), others: pick_cutoff(scores_of(scored), coverage) }
+    :per_group => Cutoffs {
+      by_group: pick_each(scored, coverage),
+      others: pick_cutoff([], coverage),
+    }
+  }
+}
+
+fn pick_each(scored: [Scored], coverage: Coverage) -> Map<Text, Cutoff> {
+  proved require every example in scored { not example.score.is_nan() }
+  claim every example in scored { result.has(example.group) }
+  claim every group, cutoff in result {
+    is_cutoff(cutoff, scores_for(group, scored, :per_group), coverage)
+  }
+
+  groups = scored.group_by(example => example.group)
+  var cutoffs = Map<Text, Cutoff>()
+  for group, members in groups {
+    invariant every done, cutoff in cutoffs {
+      is_cutoff(cutoff, scores_for(done, scored, :per_group), coverage)
+    }
+
+    prove identical(members, scored.filter(example => example.group == group))
+    cutoffs[group] = pick_cutoff(scores_of(members), coverage)
+  }
+
+  cutoffs
+}
+
+fn scores_of(scored: [Scored]) -> List<F64> { scored.map(example => example.score) }
+
+fn Cutoffs.for_group(self, group: Str) -> Cutoff { @by_group.get(group) else @others }

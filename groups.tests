@@ -1,0 +1,47 @@
+// Nine easy examples are off by 1, and three hard ones by 10, 20 and 30.
+fn easy_and_hard() -> List<NumberExample> {
+  List.filled(9, NumberExample { prediction: 0.0, outcome: 1.0, group: "easy" })
+    + [10.0, 20.0, 30.0].map(outcome => NumberExample { prediction: 0.0, outcome, group: "hard" })
+}
+
+test "pooled groups share one range" {
+  predictor = RangePredictor.calibrate(easy_and_hard(), 0.75)
+  expect predictor.predict(0.0, each("easy", "hard", "new", "")).high == 10.0
+}
+
+test "each group can have a range of its own" {
+  predictor = RangePredictor.calibrate(easy_and_hard(), 0.75, :per_group)
+  expect predictor.predict(0.0, "easy").high == 1.0
+  expect predictor.predict(0.0, "hard").high == 30.0
+  expect predictor.cutoff("hard") == Cutoff { score: 30.0, rank: 3, example_count: 3 }
+}
+
+test "a small or unseen group is unbounded, however many examples the others have" {
+  predictor = RangePredictor.calibrate(easy_and_hard(), 0.9, :per_group)
+  expect predictor.predict(0.0, "easy").high == 1.0
+  expect predictor.predict(0.0, each("hard", "new", "Easy", "")).is_unbounded()
+}
+
+test "each group can have label sets of its own" {
+  examples = [
+    LabelExample { weights: [0.9, 0.1], label: 0, group: "day" },
+    LabelExample { weights: [0.7, 0.3], label: 1, group: "night" },
+  ]
+  predictor = LabelPredictor.calibrate(examples, 0.5, :per_group)
+  expect predictor.predict([0.6, 0.35, 0.05], "day") == []
+  expect predictor.predict([0.6, 0.35, 0.05], "night") == [0, 1]
+  expect predictor.predict([0.6, 0.35, 0.05], "dusk") == [0, 1, 2]
+}
+
+test "a group's range is what its examples would give alone" (rows: [(Bool, i8)], cut: u8) {
+  coverage = Coverage(Share.units(whole / 256 * (Int(cut) + 1)))
+  examples = rows.map(((is_a, error)) => NumberExample {
+    prediction: 0.0,
+    outcome: F64(error),
+    group: if is_a { "a" } else { "b" },
+  })
+
+  together = RangePredictor.calibrate(examples, coverage, :per_group)
+  alone = RangePredictor.calibrate(examples.filter(example => example.group == "a"), coverage)
+  expect together.predict(5.0, "a") == alone.predict(5.0)
+}
