@@ -2,4 +2,4 @@
 
 pub module
 
-part coverage, cutoff, faults, groups, labels, ranges
+part audit, coverage, cutoff, faults, groups, labels, ranges

@@ -47,7 +47,31 @@ pub fn LabelPredictor.predict(self, weights: [F64], group: Str = "") -> List<Int
   labels_within(weights, @cutoff(group).score)
 }
 
+// Counts how often later true labels were in their sets. Don't use the calibration examples, which
+// always look good. It fails as `calibrate` does.
+pub fn LabelPredictor.audit(self, examples: [LabelExample]) -> Audit fails BadExample {
+  claim succeeds == examples.all(e => e.is_valid())
+  claim if succeeds { is_audit(result, examples.map(e => @judge(e))) }
+
+  check_label_examples(examples)
+  Audit.of(examples.map(example => @judge(example)))
+}
+
+fn LabelPredictor.judge(self, example: LabelExample) -> Verdict {
+  claim result.group == example.group
+  claim if example.is_valid() {
+    result.is_covered == (-example.weights[example.label] <= @cutoff(example.group).score)
+  }
+
+  labels = labels_within(example.weights, @cutoff(example.group).score)
+  Verdict { group: example.group, is_covered: labels.has(example.label), size: F64(labels.size) }
+}
+
 fn labels_within(weights: [F64], cutoff: F64) -> List<Int> {
+  claim every label: Int {
+    result.has(label) == (0 <= label < weights.size and -weights[label] <= cutoff)
+  }
+
   var labels = List<Int>()
   for label, weight in weights {
     if weight_score(weight) <= cutoff { labels.push(label) }

@@ -48,8 +48,31 @@ pub fn RangePredictor.cutoff(self, group: Str = "") -> Cutoff { @cutoffs.for_gro
 // Returns the range for a new prediction. It fails if that's NaN or infinite.
 pub fn RangePredictor.predict(self, prediction: F64, group: Str = "") -> Range fails Fault {
   claim succeeds == prediction.is_finite()
+  claim if succeeds { identical(result, @range_for(prediction, group)) }
 
   if number_fault(prediction) is some(fault) { fail fault }
+  @range_for(prediction, group)
+}
+
+// Counts how often later outcomes were in their ranges. Don't use the calibration examples, which
+// always look good. It fails as `calibrate` does.
+pub fn RangePredictor.audit(self, examples: [NumberExample]) -> Audit fails BadExample {
+  claim succeeds == examples.all(e => e.prediction.is_finite() and e.outcome.is_finite())
+  claim if succeeds { is_audit(result, examples.map(e => @judge(e))) }
+
+  check_number_examples(examples)
+  Audit.of(examples.map(example => @judge(example)))
+}
+
+fn RangePredictor.judge(self, example: NumberExample) -> Verdict {
+  claim result.group == example.group
+  claim result.is_covered == @range_for(example.prediction, example.group).has(example.outcome)
+
+  range = @range_for(example.prediction, example.group)
+  Verdict { group: example.group, is_covered: range.has(example.outcome), size: range.width() }
+}
+
+fn RangePredictor.range_for(self, prediction: F64, group: Str) -> Range {
   range_around(prediction, @cutoff(group).score)
 }
 

@@ -1,0 +1,58 @@
+// Measures the coverage that a predictor really gave on later data.
+
+part of conformal
+
+// `groups` has each group in the later data, in order of first appearance. It's there even for a
+// pooled predictor, since that's the kind that can fail a group while the total looks right.
+pub data Audit { overall: Tally, groups: Map<Text, Tally> }
+
+// A size is a range's width, or the number of labels in a set.
+pub data Tally { example_count: Size, covered: Size, total_size: F64 }
+
+// Returns the share of the examples that were covered, or none if there weren't any.
+pub fn Tally.rate(self) -> F64? { @per_example(F64(@covered)) }
+
+// Returns none if there were no examples, and infinity if any range was unbounded.
+pub fn Tally.mean_size(self) -> F64? { @per_example(@total_size) }
+
+fn Tally.per_example(self, total: F64) -> F64? {
+  if @example_count == 0 { none } else { total / F64(@example_count) }
+}
+
+// How the answer for one later example turned out.
+data Verdict { group: Str, is_covered: Bool, size: F64 }
+
+spec fn is_tally(tally: Tally, verdicts: [Verdict]) -> Bool {
+  tally.example_count == verdicts.size and tally.covered == verdicts.count(v => v.is_covered)
+}
+
+spec fn is_audit(audit: Audit, verdicts: [Verdict]) -> Bool {
+  is_tally(audit.overall, verdicts)
+    and every verdict in verdicts { audit.groups.has(verdict.group) }
+    and every group, tally in audit.groups {
+      is_tally(tally, verdicts.filter(verdict => verdict.group == group))
+    }
+}
+
+fn Audit.of(verdicts: [Verdict]) -> Audit {
+  claim is_audit(result, verdicts)
+
+  var groups = Map<Text, Tally>()
+  for group, members in verdicts.group_by(verdict => verdict.group) {
+    invariant every done, tally in groups {
+      is_tally(tally, verdicts.filter(verdict => verdict.group == done))
+    }
+
+    groups[group] = Tally.of(members)
+  }
+
+  Audit { overall: Tally.of(verdicts), groups }
+}
+
+fn Tally.of(verdicts: [Verdict]) -> Tally {
+  Tally {
+    example_count: verdicts.size,
+    covered: verdicts.count(verdict => verdict.is_covered),
+    total_size: verdicts.sum(verdict => verdict.size),
+  }
+}

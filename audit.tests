@@ -1,0 +1,58 @@
+fn missed_by(outcome: F64, group: Str) -> NumberExample {
+  NumberExample { prediction: 0.0, outcome, group }
+}
+
+fn counts(tally: Tally) -> (Int, Int) { (tally.covered, tally.example_count) }
+
+test "an audit shows the group that a pooled predictor fails" {
+  predictor = RangePredictor.calibrate([missed_by(2.0, "easy")], 0.5)
+  audit = predictor.audit([
+    missed_by(5.0, "hard"),
+    missed_by(-2.0, "easy"),
+    missed_by(1.0, "easy"),
+    missed_by(-2.5, "hard"),
+  ])
+  expect audit.overall.rate() == 0.5 and audit.overall.mean_size() == 4.0
+  expect audit.groups.keys() == ["hard", "easy"]
+  expect audit.groups.values().map(counts) == [(0, 2), (2, 2)]
+}
+
+test "an unbounded range covers its outcome, and shows in the mean size" {
+  predictor = RangePredictor.calibrate([missed_by(2.0, "seen")], 0.5, :per_group)
+  audit = predictor.audit([missed_by(9.0, "seen"), missed_by(9.0, "new")])
+  expect audit.groups.values().map(counts) == [(0, 1), (1, 1)]
+  expect audit.groups["seen"].mean_size() == 4.0
+  expect audit.groups["new"].mean_size() == F64.infinity()
+  expect audit.overall.mean_size() == F64.infinity()
+}
+
+test "an audit of label sets counts an empty set as a miss" {
+  predictor = LabelPredictor.calibrate([LabelExample { weights: [0.6, 0.4], label: 1 }], 0.5)
+  audit = predictor.audit([
+    LabelExample { weights: [0.5, 0.4, 0.1], label: 1, group: "a" },
+    LabelExample { weights: [0.8, 0.1, 0.1], label: 2, group: "a" },
+    LabelExample { weights: [0.35, 0.35, 0.3], label: 0, group: "b" },
+  ])
+  expect audit.groups.values().map(counts) == [(1, 2), (0, 1)]
+  expect counts(audit.overall) == (1, 3) and audit.overall.mean_size() == 1.0
+}
+
+test "an audit of nothing has no rate" {
+  audit = RangePredictor.calibrate([], 0.9).audit([])
+  expect audit.overall.rate() is none and audit.overall.mean_size() is none
+  expect audit.groups.is_empty()
+}
+
+test "an audit refuses a bad example, and doesn't count it as a miss" {
+  expect RangePredictor.calibrate([], 0.9)
+    .audit([missed_by(1.0, ""), missed_by(F64.nan(), "")]) fails BadExample {
+      index: 1,
+      fault: :not_a_number,
+    }
+
+  expect LabelPredictor.calibrate([], 0.9)
+    .audit([LabelExample { weights: [], label: 0 }]) fails BadExample {
+      index: 0,
+      fault: :no_such_label,
+    }
+}
