@@ -49,6 +49,10 @@ pub fn RangePredictor.cutoff(self, group: Str = "") -> Cutoff { @cutoffs.for_gro
 pub fn RangePredictor.predict(self, prediction: F64, group: Str = "") -> Range fails Fault {
   claim succeeds == prediction.is_finite()
   claim if succeeds { identical(result, @range_for(prediction, group)) }
+  claim if succeeds {
+    margin = @cutoff(group).score
+    identical(result, Range { low: prediction - margin, high: prediction + margin })
+  }
 
   if number_fault(prediction) is some(fault) { fail fault }
   @range_for(prediction, group)

@@ -1,0 +1,52 @@
+// Laws that span several calls. Each is a function that makes the calls as a user would, and is
+// proved to return true. This isn't a `pub module`, so the package's users can't import it.
+import ./conformal {
+  Coverage, Grouping, LabelExample, LabelPredictor, NumberExample, RangePredictor,
+}
+
+pub fn higher_coverage_never_shrinks_a_range(
+  examples: [NumberExample],
+  lower: Coverage,
+  higher: Coverage,
+  grouping: Grouping,
+  prediction: F64,
+  group: Text,
+) -> Bool {
+  require lower <= higher
+  claim if succeeds { result }
+
+  at_lower = RangePredictor.calibrate(examples, lower, grouping)
+  at_higher = RangePredictor.calibrate(examples, higher, grouping)
+  prove at_lower.cutoff(group).score <= at_higher.cutoff(group).score
+  proof rounding_keeps_order(
+    prediction,
+    at_lower.cutoff(group).score,
+    at_higher.cutoff(group).score,
+  )
+
+  narrow = at_lower.predict(prediction, group)
+  wide = at_higher.predict(prediction, group)
+  wide.low <= narrow.low and narrow.high <= wide.high
+}
+
+proof fn rounding_keeps_order(prediction: F64, small: F64, large: F64) {
+  claim if prediction.is_finite() and small <= large {
+    prediction - large <= prediction - small and prediction + small <= prediction + large
+  }
+}
+
+pub fn higher_coverage_never_removes_a_label(
+  examples: [LabelExample],
+  lower: Coverage,
+  higher: Coverage,
+  grouping: Grouping,
+  weights: [F64],
+  group: Text,
+) -> Bool {
+  require lower <= higher
+  claim if succeeds { result }
+
+  fewer = LabelPredictor.calibrate(examples, lower, grouping).predict(weights, group)
+  more = LabelPredictor.calibrate(examples, higher, grouping).predict(weights, group)
+  fewer.all(label => more.has(label))
+}
