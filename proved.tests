@@ -9,3 +9,11 @@ test "the laws of higher coverage hold with ties, and across the step to too few
   labels = [1, 0, 1].map(label => LabelExample { weights: [0.0, 1.0], label })
   expect higher_coverage_never_removes_a_label(labels, 0.5, higher, grouping, [1.0, -0.0], "")
 }
+
+test "a coverage of 1 always has too few examples" (count: u8, grouping: Grouping) {
+  numbers = List.filled(count, NumberExample { prediction: 1.0, outcome: 1.0 })
+  expect too_few_examples_give_an_unbounded_range(numbers, 1, grouping, 1.0, "").is_unbounded()
+
+  labels = List.filled(count, LabelExample { weights: [1.0, 0.0], label: 0 })
+  expect too_few_examples_give_every_label(labels, 1, grouping, [1.0, 0.0], "") == [0, 1]
+}
