@@ -20,6 +20,30 @@ spec fn scores_for(group: Str, scored: [Scored], grouping: Grouping) -> [F64] {
   }
 }
 
+// Scoring the examples and then picking out a group's is the same as picking them out first.
+proof fn scores_are_of_peers<T: Exact>(
+  examples: [T],
+  scored: [Scored],
+  grouping: Grouping,
+  group_of: fn(T) -> Text,
+  score_of: fn(T) -> F64,
+) {
+  require scored.size == examples.size
+  require every i, e in examples {
+    scored[i].group == group_of(e) and identical(scored[i].score, score_of(e))
+  }
+
+  claim every group: Text {
+    peers = examples.filter(e => grouping == :pooled or group_of(e) == group)
+    identical(scores_for(group, scored, grouping), peers.map(score_of))
+  }
+
+  last = examples.size - 1
+  if last >= 0 {
+    scores_are_of_peers(examples[..last], scored[..last], grouping, group_of, score_of)
+  }
+}
+
 fn Cutoffs.pick(scored: [Scored], coverage: Coverage, grouping: Grouping) -> Cutoffs {
   proved require every example in scored { not example.score.is_nan() }
   claim every group: Text {

@@ -20,13 +20,14 @@ pub fn LabelPredictor.calibrate(
   claim succeeds == examples.all(e => e.is_valid())
   claim if succeeds {
     every group: Text {
-      scores = scores_for(group, examples.map(e => e.scored()), grouping)
-      is_cutoff(result.cutoff(group), scores, coverage)
+      peers = examples.filter(e => grouping == :pooled or e.group == group)
+      is_cutoff(result.cutoff(group), peers.map(e => -e.true_weight()), coverage)
     }
   }
 
   check_label_examples(examples)
   scored = examples.map(example => example.scored())
+  proof scores_are_of_peers(examples, scored, grouping, e => e.group, e => -e.true_weight())
   LabelPredictor { cutoffs: Cutoffs.pick(scored, coverage, grouping) }
 }
 
@@ -86,6 +87,9 @@ fn weight_score(weight: F64) -> F64 { -weight }
 fn LabelExample.scored(self) -> Scored { Scored { group: @group, score: @score() } }
 
 fn LabelExample.score(self) -> F64 { weight_score(@weights[@label]) }
+
+// The weight that the model gave the true label. An example that has none is refused.
+pub spec fn LabelExample.true_weight(self) -> F64 { @weights.get(@label) else F64.nan() }
 
 spec fn LabelExample.is_valid(self) -> Bool {
   0 <= @label < @weights.size and every weight in @weights { not weight.is_nan() }

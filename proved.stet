@@ -1,7 +1,8 @@
 // Laws that span several calls. Each is a claim on a function that makes the calls as a user would.
 // This isn't a `pub module`, so the package's users can't import it.
 import ./conformal {
-  Coverage, Grouping, LabelExample, LabelPredictor, NumberExample, Range, RangePredictor,
+  Coverage, Grouping, LabelExample, LabelPredictor, NumberExample, Range, RangePredictor, Cutoff,
+  is_cutoff,
 }
 
 pub fn higher_coverage_never_shrinks_a_range(
@@ -29,10 +30,13 @@ pub fn higher_coverage_never_shrinks_a_range(
   wide.low <= narrow.low and narrow.high <= wide.high
 }
 
+spec fn widens(prediction: F64, small: F64, large: F64) -> Bool {
+  not (small <= large)
+    or (prediction - large <= prediction - small and prediction + small <= prediction + large)
+}
+
 proof fn rounding_keeps_order(prediction: F64, small: F64, large: F64) {
-  claim if prediction.is_finite() and small <= large {
-    prediction - large <= prediction - small and prediction + small <= prediction + large
-  }
+  claim if prediction.is_finite() { widens(prediction, small, large) }
 }
 
 pub fn higher_coverage_never_removes_a_label(
@@ -46,8 +50,12 @@ pub fn higher_coverage_never_removes_a_label(
   require lower <= higher
   claim if succeeds { result }
 
-  fewer = LabelPredictor.calibrate(examples, lower, grouping).predict(weights, group)
-  more = LabelPredictor.calibrate(examples, higher, grouping).predict(weights, group)
+  at_lower = LabelPredictor.calibrate(examples, lower, grouping)
+  at_higher = LabelPredictor.calibrate(examples, higher, grouping)
+  prove at_lower.cutoff(group).score <= at_higher.cutoff(group).score
+
+  fewer = at_lower.predict(weights, group)
+  more = at_higher.predict(weights, group)
   fewer.all(label => more.has(label))
 }
 
@@ -87,4 +95,81 @@ pub fn too_few_examples_give_every_label(
   }
 
   LabelPredictor.calibrate(examples, coverage, grouping).predict(weights, group)
+}
+
+// Says whether `part` of `count` examples and one new one is at least the coverage.
+spec fn reaches(part: Int, count: Int, coverage: Coverage) -> Bool {
+  part * Coverage(1).units >= (count + 1) * coverage.units
+}
+
+// Take a test that only gets easier as the score rises. The cutoff fails it just when enough of the
+// scores do.
+proof fn cutoff_decides(
+  cutoff: Cutoff,
+  scores: [F64],
+  coverage: Coverage,
+  passes: fn(F64) -> Bool,
+) {
+  require is_cutoff(cutoff, scores, coverage), passes(F64.infinity())
+  require every s in scores {
+    if passes(cutoff.score) {
+      passes(s) or s < cutoff.score
+    } else {
+      not (passes(s) and s <= cutoff.score)
+    }
+  }
+
+  claim passes(cutoff.score) != reaches(scores.count(s => not passes(s)), scores.size, coverage)
+}
+
+// This is why the coverage holds. If a new example is drawn like the others, it's as likely to take
+// any place in their order, and at most 1 - coverage of those places are this far back.
+pub fn only_an_outlier_misses_its_range(
+  examples: [NumberExample],
+  coverage: Coverage,
+  grouping: Grouping,
+  prediction: F64,
+  outcome: F64,
+  group: Text,
+) -> Bool {
+  require outcome.is_finite()
+  spec errors = examples.filter(e => grouping == :pooled or e.group == group).map(e => e.error())
+  spec smaller = errors.count(error => not (prediction - error <= outcome <= prediction + error))
+  claim if succeeds { result != reaches(smaller, errors.size, coverage) }
+
+  predictor = RangePredictor.calibrate(examples, coverage, grouping)
+  range = predictor.predict(prediction, group)
+  spec cutoff = predictor.cutoff(group)
+  prove every e in examples { e.error() >= 0.0 }
+  prove every error in errors { not error.is_nan() }
+  prove every error in errors {
+    widens(prediction, error, cutoff.score) and widens(prediction, cutoff.score, error)
+  } by {
+    rounding_keeps_order(prediction, error, cutoff.score)
+    rounding_keeps_order(prediction, cutoff.score, error)
+  }
+
+  proof cutoff_decides(cutoff, errors, coverage, e => prediction - e <= outcome <= prediction + e)
+  range.has(outcome)
+}
+
+pub fn only_an_outlier_misses_its_set(
+  examples: [LabelExample],
+  coverage: Coverage,
+  grouping: Grouping,
+  weights: [F64],
+  label: Int,
+  group: Text,
+) -> Bool {
+  require 0 <= label < weights.size
+  spec scores =
+    examples.filter(e => grouping == :pooled or e.group == group).map(e => -e.true_weight())
+  spec smaller = scores.count(score => not (-weights[label] <= score))
+  claim if succeeds { result != reaches(smaller, scores.size, coverage) }
+
+  predictor = LabelPredictor.calibrate(examples, coverage, grouping)
+  labels = predictor.predict(weights, group)
+  prove every score in scores { not score.is_nan() }
+  proof cutoff_decides(predictor.cutoff(group), scores, coverage, score => -weights[label] <= score)
+  labels.has(label)
 }

@@ -17,3 +17,15 @@ test "a coverage of 1 always has too few examples" (count: u8, grouping: Groupin
   labels = List.filled(count, LabelExample { weights: [1.0, 0.0], label: 0 })
   expect too_few_examples_give_every_label(labels, 1, grouping, [1.0, 0.0], "") == [0, 1]
 }
+
+test "an outcome is missed once enough errors are too small to reach it" {
+  examples = [1.0, 2.0, 3.0].map(outcome => NumberExample { prediction: 0.0, outcome })
+  expect only_an_outlier_misses_its_range(examples, 0.5, :pooled, 10.0, 8.0, "")
+  expect not only_an_outlier_misses_its_range(examples, 0.5, :pooled, 10.0, 7.9, "")
+}
+
+test "a label is left out once enough true labels had more weight" {
+  examples = [0.9, 0.6, 0.3].map(weight => LabelExample { weights: [weight], label: 0 })
+  expect only_an_outlier_misses_its_set(examples, 0.5, :pooled, [0.6, 0.4], 0, "")
+  expect not only_an_outlier_misses_its_set(examples, 0.5, :pooled, [0.6, 0.4], 1, "")
+}

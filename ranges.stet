@@ -32,13 +32,14 @@ pub fn RangePredictor.calibrate(
   claim succeeds == examples.all(e => e.prediction.is_finite() and e.outcome.is_finite())
   claim if succeeds {
     every group: Text {
-      scores = scores_for(group, examples.map(e => e.scored()), grouping)
-      is_cutoff(result.cutoff(group), scores, coverage)
+      peers = examples.filter(e => grouping == :pooled or e.group == group)
+      is_cutoff(result.cutoff(group), peers.map(e => e.error()), coverage)
     }
   }
 
   check_number_examples(examples)
   scored = examples.map(example => example.scored())
+  proof scores_are_of_peers(examples, scored, grouping, e => e.group, e => e.error())
   RangePredictor { cutoffs: Cutoffs.pick(scored, coverage, grouping) }
 }
 
@@ -70,7 +71,8 @@ pub fn RangePredictor.audit(self, examples: [NumberExample]) -> Audit fails BadE
 
 fn RangePredictor.judge(self, example: NumberExample) -> Verdict {
   claim result.group == example.group
-  claim result.is_covered == @range_for(example.prediction, example.group).has(example.outcome)
+  spec told = @range_for(example.prediction, example.group)
+  claim result.is_covered == (told.low <= example.outcome <= told.high)
 
   range = @range_for(example.prediction, example.group)
   Verdict { group: example.group, is_covered: range.has(example.outcome), size: range.width() }
@@ -90,9 +92,8 @@ fn NumberExample.scored(self) -> Scored { Scored { group: @group, score: @score(
 // to reach back to the outcome, and then every tie with the cutoff would be a miss. So such a
 // distance is rounded up instead.
 fn NumberExample.score(self) -> F64 {
-  claim if @prediction.is_finite() and @outcome.is_finite() {
-    range_around(@prediction, result).has(@outcome)
-  }
+  claim identical(result, @error())
+  claim @prediction - result <= @outcome <= @prediction + result
 
   distance = (@outcome - @prediction).abs()
   if range_around(@prediction, distance).has(@outcome) { return distance }
@@ -100,6 +101,15 @@ fn NumberExample.score(self) -> F64 {
   rounded_up = distance.nextafter(F64.infinity())
   if range_around(@prediction, rounded_up).has(@outcome) { return rounded_up }
   panic("a finite example's distance, rounded up, reaches its outcome")
+}
+
+// How far off the prediction was, in the words of the claims.
+pub spec fn NumberExample.error(self) -> F64 {
+  claim if @prediction.is_finite() and @outcome.is_finite() { result >= 0.0 }
+
+  distance = (@outcome - @prediction).abs()
+  is_enough = @prediction - distance <= @outcome <= @prediction + distance
+  if is_enough { distance } else { distance.nextafter(F64.infinity()) }
 }
 
 fn check_number_examples(examples: [NumberExample]) fails BadExample {
