@@ -22,3 +22,4 @@
   few examples.
 - Groups are compared by their exact text, so "North" and "north" are two groups. An example or a
   prediction that names no group is in the group "".
+- A printed tally rounds its percentage down, so it never shows more coverage than there was.

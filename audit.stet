@@ -19,6 +19,17 @@ fn Tally.per_example(self, total: F64) -> F64? {
   if @example_count == 0 { none } else { total / F64(@example_count) }
 }
 
+Tally is Shown {
+  fn text(self) -> Text {
+    mean = @mean_size() else return "no examples"
+    size: Text = if mean == F64.infinity() { "unbounded" } else { mean.to_fixed(2) }
+
+    // This rounds down, so that a rate just short of its target never looks as if it met it.
+    tenths = i128(@covered) * 1000 / @example_count
+    "{@covered} of {@example_count} covered ({tenths / 10}.{tenths % 10}%), mean size {size}"
+  }
+}
+
 // How the answer for one later example turned out.
 data Verdict { group: Str, is_covered: Bool, size: F64 }
 

@@ -56,3 +56,14 @@ test "an audit refuses a bad example, and doesn't count it as a miss" {
       fault: :no_such_label,
     }
 }
+
+test "a tally prints its counts, rate and mean size" {
+  tally = Tally { example_count: 3, covered: 2, total_size: 4.0 }
+  expect "{tally}" == "2 of 3 covered (66.6%), mean size 1.33"
+  expect "{Tally { ..tally, total_size: F64.infinity() }}".ends_with("mean size unbounded")
+  expect "{Tally { example_count: 0, covered: 0, total_size: 0.0 }}" == "no examples"
+}
+
+test "a tally with a miss never prints as 100%" {
+  expect "{Tally { example_count: 4023, covered: 4022, total_size: 0.0 }}".contains("(99.9%)")
+}
