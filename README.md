@@ -1,2 +1,77 @@
 # conformal
-Wraps any model's outputs in ranges or label sets that are calibrated on its held-out errors.
+Turns any model's single guess into a range, or a set of labels, that's right as often as you ask. You pass it predictions and true outcomes that the model wasn't trained on. It scores how wrong each was and picks a cutoff by rank, which is known as split conformal prediction. It never calls the model, and uses no ports.
+
+## Start here
+In your project, run `stet add DIR stats/conformal`, where DIR is this folder. Then:
+
+```stet
+import stats/conformal { LabelExample, LabelPredictor, NumberExample, RangePredictor }
+
+fn main() {
+  held_out = [
+    NumberExample { prediction: 30.0, outcome: 33.0, group: "city" },
+    NumberExample { prediction: 25.0, outcome: 24.0, group: "city" },
+    NumberExample { prediction: 40.0, outcome: 36.0, group: "city" },
+    NumberExample { prediction: 20.0, outcome: 22.0, group: "city" },
+    NumberExample { prediction: 50.0, outcome: 70.0, group: "country" },
+  ]
+  minutes = RangePredictor.calibrate(held_out, 0.8, :per_group)
+  Console.print("{minutes.predict(45.0, "city")}")  // 41 to 49
+  Console.print("{minutes.predict(45.0, "country")}")  // unbounded
+
+  audit = minutes.audit([
+    NumberExample { prediction: 35.0, outcome: 37.0, group: "city" },
+    NumberExample { prediction: 28.0, outcome: 34.0, group: "city" },
+  ])
+  Console.print("{audit.overall}")  // 1 of 2 covered (50.0%), mean size 8.00
+
+  sightings = [
+    LabelExample { weights: [0.9, 0.05, 0.05], label: 0 },
+    LabelExample { weights: [0.6, 0.3, 0.1], label: 1 },
+    LabelExample { weights: [0.1, 0.2, 0.7], label: 2 },
+  ]
+  birds = LabelPredictor.calibrate(sightings, 0.75)
+  Console.print("{birds.predict([0.5, 0.1, 0.4])}")  // [0, 2]
+}
+```
+
+demo/main.stet is a larger program. It shows a pooled range that covers 91% overall but only 54% of a hard group, and how `:per_group` mends that.
+
+## The calls
+| Call | What it does |
+|-|-|
+| `RangePredictor.calibrate(examples, coverage, grouping = :pooled)` | Learns from a model that guesses a number. A score is the distance to the outcome. |
+| `LabelPredictor.calibrate(examples, coverage, grouping = :pooled)` | Learns from a model that gives each label a weight, such as a probability, a logit or votes. A label is its position from 0, and a score is minus its weight. |
+| `predict(prediction, group = "")` | Returns a `Range`, with `low`, `high`, `has(outcome)`, `width()` and `is_unbounded()`. Both ends are included. |
+| `predict(weights, group = "")` | Returns the labels that have enough weight, in rising order. There may be none. |
+| `audit(examples)` | Returns an `overall` tally, and one for each of the `groups`, even if they were pooled. Each has `covered`, `example_count`, `rate()` and `mean_size()`. |
+| `cutoff(group = "")` | Returns the cutoff's `score`, `rank` and `example_count`, and whether it `has_too_few_examples()`. |
+| `cutoff_of(scores, coverage)` | Picks a cutoff from scores of your own, where higher is worse. |
+| `rank(example_count, coverage)` | Returns ⌈(example_count + 1) × coverage⌉. |
+| `examples_needed(coverage)` | Returns the fewest that aren't too few, such as 19 for 0.95, or none for 1. |
+| `read_coverage(text)` | Reads a coverage such as "0.95", or returns none. A coverage is an exact decimal and not a float. |
+
+`calibrate`, `audit` and `cutoff_of` fail with a `BadExample`, which has the first bad one's `index` and its `fault`. `predict` fails with just the `Fault`.
+
+## What the coverage means
+- **New data has to be drawn like the held-out data,** and the model mustn't have been trained or tuned on either. The package can't check that. An audit of later data shows when it has stopped being true.
+- **It's an average** over both the held-out and the new data, so an audit lands a little above or below it by chance. At 90%, with 1,000 examples of each, three points either way is ordinary.
+- **With `:pooled` it's also an average over the groups.** With `:per_group` it holds in each, and each needs enough examples of its own.
+
+## What's proved
+These hold for every call that returns. The laws that span several calls are in proved.stet.
+- The rank is exactly ⌈(n + 1) × coverage⌉, and the cutoff is the score at that rank. `examples_needed` is exact too.
+- With too few examples, the answer is an unbounded range or every label.
+- With the same examples, higher coverage never shrinks a range or removes a label, even by rounding.
+- An outcome is outside its range just when at least that rank's number of held-out errors are too small to reach it. A label is left out just when that many true labels had more weight.
+- With `:per_group`, all of that goes by the group's own examples alone.
+- An audit counts each example once overall and once in its group, and as covered just when `predict` would have covered it.
+- `calibrate`, `predict` and `audit` refuse a NaN, an infinite prediction or outcome, and a true label that has no weight. They refuse nothing else.
+
+## What's checked on every call
+- Calibration checks that each example's error, rounded up by one float if need be, reaches back to its outcome, so that a tie isn't lost to rounding. It would panic otherwise. That it never does is only tested.
+- A coverage is above 0 and at most 1, by its type.
+
+## What's only tested
+- The step from ranks to a rate of coverage. Tests leave each example out in turn, and count how many are covered, overall and in each group.
+- An audit's rates, sizes and order of groups, the order of a set's labels, which example and fault a failure names, reading a coverage, and all printed text.
