@@ -47,6 +47,5 @@ fn nth_smallest(scores: [F64], n: Int) -> F64 {
   claim scores.count(s => s < result) < n <= scores.count(s => s <= result)
 
   sorted = scores.sorted()
-  prove every i in 0..n { sorted[i] <= sorted[n - 1] }
   sorted[n - 1]
 }

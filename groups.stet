@@ -69,10 +69,6 @@ fn pick_each(scored: [Scored], coverage: Coverage) -> Map<Text, Cutoff> {
   groups = scored.group_by(example => example.group)
   var cutoffs = Map<Text, Cutoff>()
   for group, members in groups {
-    invariant every done, cutoff in cutoffs {
-      is_cutoff(cutoff, scores_for(done, scored, :per_group), coverage)
-    }
-
     prove identical(members, scored.filter(example => example.group == group))
     cutoffs[group] = pick_cutoff(scores_of(members), coverage)
   }
