@@ -23,3 +23,6 @@
 - Groups are compared by their exact text, so "North" and "north" are two groups. An example or a
   prediction that names no group is in the group "".
 - A printed tally rounds its percentage down, so it never shows more coverage than there was.
+- A weight may be infinite, as the logarithm of 0 is, and examples may differ in how many weights
+  they have.
+- An error or an end of a range that's too large for a float becomes infinite.

@@ -55,7 +55,7 @@ demo/main.stet is a larger program. It shows a pooled range that covers 91% over
 
 ## What the coverage means
 - **New data has to be drawn like the held-out data,** and the model mustn't have been trained or tuned on either. The package can't check that. An audit of later data shows when it has stopped being true.
-- **It's an average** over both the held-out and the new data, so an audit lands a little above or below it by chance. At 90%, with 1,000 examples of each, three points either way is ordinary.
+- **It's an average** over both the held-out and the new data, so an audit lands a little above or below it by chance. At 90%, with 1,000 examples of each, it usually lands within three points.
 - **With `:pooled` it's also an average over the groups.** With `:per_group` it holds in each, and each needs enough examples of its own.
 
 ## What's proved
@@ -63,7 +63,7 @@ These hold for every call that returns. The laws that span several calls are in 
 - The rank is exactly ⌈(n + 1) × coverage⌉, and the cutoff is the score at that rank. `examples_needed` is exact too.
 - With too few examples, the answer is an unbounded range or every label.
 - With the same examples, higher coverage never shrinks a range or removes a label, even by rounding.
-- An outcome is outside its range just when at least that rank's number of held-out errors are too small to reach it. A label is left out just when that many true labels had more weight.
+- A finite outcome is outside its range just when at least that rank's number of held-out errors are too small to reach it. A label is left out just when that many true labels had more weight.
 - With `:per_group`, all of that goes by the group's own examples alone.
 - An audit counts each example once overall and once in its group, and as covered just when `predict` would have covered it.
 - `calibrate`, `predict` and `audit` refuse a NaN, an infinite prediction or outcome, and a true label that has no weight. They refuse nothing else.
