@@ -172,3 +172,20 @@ pub fn only_an_outlier_misses_its_set(
   proof cutoff_decides(predictor.cutoff(group), scores, coverage, score => -weights[label] <= score)
   labels.has(label)
 }
+
+// A range is of no use if it's wider than it has to be. Take any margin that's narrower than the
+// cutoff: too few outcomes were closer than that to their predictions. This goes by plain
+// distances, so it doesn't depend on how an error is rounded.
+pub fn no_narrower_margin_would_do(
+  examples: [NumberExample],
+  coverage: Coverage,
+  grouping: Grouping,
+  margin: F64,
+  group: Text,
+) -> Cutoff {
+  spec peers = examples.filter(e => grouping == :pooled or e.group == group)
+  spec closer = peers.count(e => (e.outcome - e.prediction).abs() < margin)
+  claim if succeeds and margin < result.score { not reaches(closer, peers.size, coverage) }
+
+  RangePredictor.calibrate(examples, coverage, grouping).cutoff(group)
+}

@@ -29,3 +29,8 @@ test "a label is left out once enough true labels had more weight" {
   expect only_an_outlier_misses_its_set(examples, 0.5, :pooled, [0.6, 0.4], 0, "")
   expect not only_an_outlier_misses_its_set(examples, 0.5, :pooled, [0.6, 0.4], 1, "")
 }
+
+test "a cutoff is no wider than the distance at its rank" {
+  examples = [1.0, -2.0, 3.0].map(outcome => NumberExample { prediction: 0.0, outcome })
+  expect no_narrower_margin_would_do(examples, 0.5, :pooled, 1.9, "").score == 2.0
+}

@@ -107,6 +107,12 @@ fn NumberExample.score(self) -> F64 {
 pub spec fn NumberExample.error(self) -> F64 {
   claim if @prediction.is_finite() and @outcome.is_finite() { result >= 0.0 }
 
+  // It's the plain distance, or the very next float, and that only if the distance falls short.
+  spec plain = (@outcome - @prediction).abs()
+  claim if @prediction.is_finite() and @outcome.is_finite() { plain <= result }
+  claim every margin: F64 { not (plain < margin < result) }
+  claim if @prediction - plain <= @outcome <= @prediction + plain { result == plain }
+
   distance = (@outcome - @prediction).abs()
   is_enough = @prediction - distance <= @outcome <= @prediction + distance
   if is_enough { distance } else { distance.nextafter(F64.infinity()) }

@@ -1,3 +1,5 @@
+import random
+
 fn off_by(errors: [F64]) -> List<NumberExample> {
   errors.map(error => NumberExample { prediction: 100.0, outcome: 100.0 + error })
 }
@@ -50,6 +52,37 @@ test "a tie is covered for any finite numbers" (prediction: F64, outcome: F64) {
 test "a tie is covered at the ends of the floats" {
   extremes = [F64.max_value(), -F64.max_value(), F64.from_bits(1), -0.0, 1.0, 1e16]
   expect covers_its_own_repeat(extremes[each(0..6)], extremes[each(0..6)])
+}
+
+fn error_of(prediction: F64, outcome: F64) -> F64 {
+  RangePredictor.calibrate([NumberExample { prediction, outcome }], 0.5).cutoff().score
+}
+
+test "an error that's rounded up grows by just one float" {
+  expect 0.9 - 0.2 == 0.7
+  expect error_of(0.2, 0.9) == 0.7000000000000001
+  expect error_of(-0.2, -0.9) == 0.7000000000000001
+}
+
+test "an error is only rounded up if it has to be, at every scale of float" {
+  var rng = random.new(1), rounded_up = 0
+  for exponent in -1074..=1023 {
+    for _ in 0..20 {
+      scale = 2.0.pow(F64(exponent))
+      prediction = (2.0 * rng.float() - 1.0) * scale
+      outcome = (2.0 * rng.float() - 1.0) * scale / 2.0.powi(rng.below(4))
+      distance = max(prediction, outcome) - min(prediction, outcome)
+      falls_short = outcome < prediction - distance or prediction + distance < outcome
+      expect error_of(prediction, outcome).bits() == distance.bits() + u64(Int(falls_short))
+      rounded_up += Int(falls_short)
+    }
+  }
+
+  expect rounded_up > 1000
+}
+
+test "an error that's too large for a float is infinite" {
+  expect error_of(-F64.max_value(), F64.max_value()) == F64.infinity()
 }
 
 test "numbers that aren't finite are refused" {
