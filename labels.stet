@@ -44,6 +44,8 @@ pub fn LabelPredictor.predict(self, weights: [F64], group: Str = "") -> List<Int
     }
   }
 
+  claim if succeeds { is_rising(result) }
+
   if weights.any(weight => weight.is_nan()) { fail :not_a_number }
   labels_within(weights, @cutoff(group).score)
 }
@@ -73,12 +75,21 @@ fn labels_within(weights: [F64], cutoff: F64) -> List<Int> {
     result.has(label) == (0 <= label < weights.size and -weights[label] <= cutoff)
   }
 
+  claim is_rising(result)
+
   var labels = List<Int>()
   for label, weight in weights {
     if weight_score(weight) <= cutoff { labels.push(label) }
   }
 
   labels
+}
+
+// Each label is greater than those before it, so none is there twice.
+spec fn is_rising(labels: [Int]) -> Bool {
+  every i in 0..labels.size {
+    every j in 0..i { labels[j] < labels[i] }
+  }
 }
 
 // This ranks as the usual 1 - probability does, but never rounds, so tiny weights stay distinct.

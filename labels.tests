@@ -37,6 +37,14 @@ test "a model that only names its guess gets that guess or every label" {
   expect LabelPredictor.calibrate(examples, 0.8).predict([0.0, 1.0, 0.0]) == [0, 1, 2]
 }
 
+test "a set of many labels has each just once, in rising order" {
+  weights = List.filled_by(1000, label => if label % 3 == 1 { 0.1 } else { 0.5 })
+  labels = List.filled_by(1000, label => label)
+  expect LabelPredictor.calibrate([], 0.5).predict(weights) == labels
+  expect LabelPredictor.calibrate(true_label_got([0.5]), 0.5).predict(weights)
+    == labels.filter(label => label % 3 != 1)
+}
+
 test "a true label that has no weight is refused" {
   examples = true_label_got([0.5]) + [LabelExample { weights: [0.5, 0.5], label: each(-1, 2) }]
   expect LabelPredictor.calibrate(examples, 0.5) fails BadExample {
