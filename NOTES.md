@@ -22,6 +22,8 @@
   few examples.
 - Groups are compared by their exact text, so "North" and "north" are two groups. An example or a
   prediction that names no group is in the group "".
+- If an example has two faults, a failure names its prediction's before its outcome's, and a NaN
+  weight before a true label that has no weight.
 - A printed tally rounds its percentage down, so it never shows more coverage than there was.
 - A weight may be infinite, as the logarithm of 0 is, and examples may differ in how many weights
   they have.

@@ -24,6 +24,10 @@ pub spec fn is_cutoff(cutoff: Cutoff, scores: [F64], coverage: Coverage) -> Bool
 // may be infinite, but not NaN.
 pub fn cutoff_of(scores: [F64], coverage: Coverage) -> Cutoff fails BadExample {
   claim fails == scores.any(score => score.is_nan())
+  claim if fails bad {
+    bad.fault == :not_a_number and bad.index == scores.find_where(score => score.is_nan())
+  }
+
   claim if succeeds { is_cutoff(result, scores, coverage) }
 
   if scores.find_where(score => score.is_nan()) is some(index) {

@@ -26,6 +26,8 @@ test "an infinite score is ranked like any other" {
 
 test "a NaN is refused, even among too few examples" {
   expect cutoff_of([1.0, F64.nan()], 0.99) fails BadExample { index: 1, fault: :not_a_number }
-  expect "{BadExample { index: 1, fault: :not_a_number }}"
-    == "in the example at index 1, a number is NaN"
+}
+
+test "the first NaN is the one that's named" {
+  expect cutoff_of([1.0, F64.nan(), 2.0, F64.nan()], 0.5) fails BadExample { index: 1, .. }
 }

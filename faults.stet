@@ -7,6 +7,13 @@ pub type Fault = not_a_number | infinite | no_such_label
 // `index` is the position of the first bad example, counting from 0.
 pub data BadExample { index: Size, fault: Fault }
 
+// `faults` says what's wrong with each example, if anything.
+spec fn is_first_bad(bad: BadExample, faults: [Fault?]) -> Bool {
+  bad.index < faults.size
+    and faults[bad.index] == bad.fault
+    and every earlier in 0..bad.index { faults[earlier] is none }
+}
+
 Fault is Shown {
   fn text(self) -> Text {
     match self {

@@ -18,6 +18,7 @@ pub fn LabelPredictor.calibrate(
   grouping: Grouping = :pooled,
 ) -> LabelPredictor fails BadExample {
   claim succeeds == examples.all(e => e.is_valid())
+  claim if fails bad { is_first_bad(bad, examples.map(e => e.fault())) }
   claim if succeeds {
     every group: Text {
       peers = examples.filter(e => grouping == :pooled or e.group == group)
@@ -38,6 +39,7 @@ pub fn LabelPredictor.cutoff(self, group: Str = "") -> Cutoff { @cutoffs.for_gro
 // fails if a weight is NaN.
 pub fn LabelPredictor.predict(self, weights: [F64], group: Str = "") -> List<Int> fails Fault {
   claim fails == weights.any(weight => weight.is_nan())
+  claim if fails { fails :not_a_number }
   claim if succeeds {
     every label: Int {
       result.has(label) == (0 <= label < weights.size and -weights[label] <= @cutoff(group).score)
@@ -54,6 +56,7 @@ pub fn LabelPredictor.predict(self, weights: [F64], group: Str = "") -> List<Int
 // always look good. It fails as `calibrate` does.
 pub fn LabelPredictor.audit(self, examples: [LabelExample]) -> Audit fails BadExample {
   claim succeeds == examples.all(e => e.is_valid())
+  claim if fails bad { is_first_bad(bad, examples.map(e => e.fault())) }
   claim if succeeds { is_audit(result, examples.map(e => @judge(e))) }
 
   check_label_examples(examples)
@@ -106,8 +109,15 @@ spec fn LabelExample.is_valid(self) -> Bool {
   0 <= @label < @weights.size and every weight in @weights { not weight.is_nan() }
 }
 
+// What's wrong with an example. A NaN is named before a true label that has no weight.
+spec fn LabelExample.fault(self) -> Fault? {
+  if @is_valid() { return none }
+  if any weight in @weights { weight.is_nan() } { :not_a_number } else { :no_such_label }
+}
+
 fn check_label_examples(examples: [LabelExample]) fails BadExample {
   claim succeeds == examples.all(e => e.is_valid())
+  claim if fails bad { is_first_bad(bad, examples.map(e => e.fault())) }
 
   for index, example in examples {
     if example.weights.any(weight => weight.is_nan()) {

@@ -62,3 +62,13 @@ test "a NaN is refused as the weight of any label" {
 
   expect LabelPredictor.calibrate([], 0.5).predict(weights) fails :not_a_number
 }
+
+test "a failure names the first bad example, and a NaN before a missing label" {
+  (weight, fault) = each((F64.nan(), Fault.not_a_number), (0.5, Fault.no_such_label))
+  examples = true_label_got([0.5])
+    + [LabelExample { weights: [0.5, weight], label: 2 }]
+    + true_label_got([0.5, F64.nan()])
+  expected = BadExample { index: 1, fault }
+  expect LabelPredictor.calibrate(examples, 0.5, each(Grouping.all)) fails expected
+  expect LabelPredictor.calibrate([], 0.5).audit(examples) fails expected
+}

@@ -30,6 +30,7 @@ pub fn RangePredictor.calibrate(
   grouping: Grouping = :pooled,
 ) -> RangePredictor fails BadExample {
   claim succeeds == examples.all(e => e.prediction.is_finite() and e.outcome.is_finite())
+  claim if fails bad { is_first_bad(bad, examples.map(e => e.fault())) }
   claim if succeeds {
     every group: Text {
       peers = examples.filter(e => grouping == :pooled or e.group == group)
@@ -49,6 +50,10 @@ pub fn RangePredictor.cutoff(self, group: Str = "") -> Cutoff { @cutoffs.for_gro
 // Returns the range for a new prediction. It fails if that's NaN or infinite.
 pub fn RangePredictor.predict(self, prediction: F64, group: Str = "") -> Range fails Fault {
   claim succeeds == prediction.is_finite()
+  claim if fails fault {
+    fault == if prediction.is_nan() { :not_a_number } else { :infinite }
+  }
+
   claim if succeeds { identical(result, @range_for(prediction, group)) }
   claim if succeeds {
     margin = @cutoff(group).score
@@ -63,6 +68,7 @@ pub fn RangePredictor.predict(self, prediction: F64, group: Str = "") -> Range f
 // always look good. It fails as `calibrate` does.
 pub fn RangePredictor.audit(self, examples: [NumberExample]) -> Audit fails BadExample {
   claim succeeds == examples.all(e => e.prediction.is_finite() and e.outcome.is_finite())
+  claim if fails bad { is_first_bad(bad, examples.map(e => e.fault())) }
   claim if succeeds { is_audit(result, examples.map(e => @judge(e))) }
 
   check_number_examples(examples)
@@ -118,8 +124,15 @@ pub spec fn NumberExample.error(self) -> F64 {
   if is_enough { distance } else { distance.nextafter(F64.infinity()) }
 }
 
+// What's wrong with an example. If both numbers are bad, it's the prediction's fault that's named.
+spec fn NumberExample.fault(self) -> Fault? {
+  suspect = if @prediction.is_finite() { @outcome } else { @prediction }
+  if suspect.is_finite() { none } else if suspect.is_nan() { :not_a_number } else { :infinite }
+}
+
 fn check_number_examples(examples: [NumberExample]) fails BadExample {
   claim succeeds == examples.all(e => e.prediction.is_finite() and e.outcome.is_finite())
+  claim if fails bad { is_first_bad(bad, examples.map(e => e.fault())) }
 
   for index, example in examples {
     fault = number_fault(example.prediction) else number_fault(example.outcome)

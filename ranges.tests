@@ -100,3 +100,15 @@ test "numbers that aren't finite are refused" {
   expect predictor.predict(F64.nan()) fails :not_a_number
   expect predictor.predict(-F64.infinity()) fails :infinite
 }
+
+test "a failure names the first bad example, and its prediction's fault before its outcome's" {
+  (prediction, outcome, fault) = each(
+    (F64.nan(), F64.infinity(), Fault.not_a_number),
+    (-F64.infinity(), F64.nan(), Fault.infinite),
+    (1.0, F64.infinity(), Fault.infinite),
+  )
+  examples = off_by([1.0]) + [NumberExample { prediction, outcome }] + off_by([2.0, F64.nan()])
+  expected = BadExample { index: 1, fault }
+  expect RangePredictor.calibrate(examples, 0.5, each(Grouping.all)) fails expected
+  expect RangePredictor.calibrate([], 0.5).audit(examples) fails expected
+}
