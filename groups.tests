@@ -33,6 +33,28 @@ test "each group can have label sets of its own" {
   expect predictor.predict([0.6, 0.35, 0.05], "dusk") == [0, 1, 2]
 }
 
+test "an example or a prediction that names no group is in the group with the empty name" {
+  numbers = [NumberExample { prediction: 0.0, outcome: 2.0 }] + easy_and_hard()
+  ranges = RangePredictor.calibrate(numbers, 0.5, :per_group)
+  expect ranges.predict(0.0) == Range { low: -2.0, high: 2.0 }
+  expect ranges.predict(0.0, "") == Range { low: -2.0, high: 2.0 }
+  expect ranges.cutoff() == Cutoff { score: 2.0, rank: 1, example_count: 1 }
+
+  labels = [
+    LabelExample { weights: [0.6, 0.4], label: 0 },
+    LabelExample { weights: [0.7, 0.3], label: 1, group: "night" },
+  ]
+  sets = LabelPredictor.calibrate(labels, 0.5, :per_group)
+  expect sets.predict([0.6, 0.4]) == [0]
+  expect sets.predict([0.6, 0.4], "") == [0]
+  expect sets.cutoff() == Cutoff { score: -0.6, rank: 1, example_count: 1 }
+}
+
+test "label sets are pooled unless groups are asked for" {
+  examples = [LabelExample { weights: [0.6, 0.4], label: 0, group: "day" }]
+  expect LabelPredictor.calibrate(examples, 0.5).predict([0.6, 0.4], "night") == [0]
+}
+
 test "a group's range is what its examples would give alone" (rows: [(Bool, i8)], cut: u8) {
   coverage = Coverage(Share.units(whole / 256 * (Int(cut) + 1)))
   examples = rows.map(((is_a, error)) => NumberExample {
