@@ -12,7 +12,12 @@ pub fn Range.has(self, outcome: F64) -> Bool { @low <= outcome <= @high }
 
 pub fn Range.width(self) -> F64 { @high - @low }
 
-pub fn Range.is_unbounded(self) -> Bool { @low == -F64.infinity() and @high == F64.infinity() }
+// Returns true if the range rules out no outcome. One with just one infinite end still does.
+pub fn Range.is_unbounded(self) -> Bool {
+  claim result == (@has(-F64.infinity()) and @has(F64.infinity()))
+
+  @low == -F64.infinity() and @high == F64.infinity()
+}
 
 Range is Shown {
   fn text(self) -> Text {

@@ -19,6 +19,17 @@ test "too few examples give an unbounded range" {
   expect "{range}" == "unbounded"
 }
 
+test "a range with just one infinite end isn't unbounded" {
+  predictor = RangePredictor.calibrate(off_by([1e308]), 0.5)
+  above = predictor.predict(1e308)
+  expect above == Range { low: 0.0, high: F64.infinity() }
+  expect not above.is_unbounded() and "{above}" == "0 to Infinity"
+
+  below = predictor.predict(-1e308)
+  expect below == Range { low: -F64.infinity(), high: 0.0 }
+  expect not below.is_unbounded() and "{below}" == "-Infinity to 0"
+}
+
 test "a perfect model gets a single point" {
   expect RangePredictor.calibrate(off_by([0.0]), 0.5).predict(3.0) == Range { low: 3.0, high: 3.0 }
 }
