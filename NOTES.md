@@ -27,4 +27,5 @@
 - A printed tally rounds its percentage down, so it never shows more coverage than there was.
 - A weight may be infinite, as the logarithm of 0 is, and examples may differ in how many weights
   they have.
-- An error or an end of a range that's too large for a float becomes infinite.
+- An error, an end or a width of a range, or an audit's total size that's too large for a float
+  becomes infinite. A range with just one infinite end isn't unbounded.

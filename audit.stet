@@ -12,7 +12,8 @@ pub data Tally { example_count: Size, covered: Size, total_size: F64 }
 // Returns the share of the examples that were covered, or none if there weren't any.
 pub fn Tally.rate(self) -> F64? { @per_example(F64(@covered)) }
 
-// Returns none if there were no examples, and infinity if any range was unbounded.
+// Returns none if there were no examples, and infinity if any range was unbounded or the total
+// is too large for a float.
 pub fn Tally.mean_size(self) -> F64? { @per_example(@total_size) }
 
 fn Tally.per_example(self, total: F64) -> F64? {
@@ -34,26 +35,32 @@ Tally is Shown {
 data Verdict { group: Str, is_covered: Bool, size: F64 }
 
 spec fn is_tally(tally: Tally, verdicts: [Verdict]) -> Bool {
-  tally.example_count == verdicts.size and tally.covered == verdicts.count(v => v.is_covered)
+  tally.example_count == verdicts.size
+    and tally.covered == verdicts.count(v => v.is_covered)
+    and identical(tally.total_size, verdicts.sum(v => v.size))
 }
 
 spec fn is_audit(audit: Audit, verdicts: [Verdict]) -> Bool {
   is_tally(audit.overall, verdicts)
     and every verdict in verdicts { audit.groups.has(verdict.group) }
     and every group, tally in audit.groups {
-      is_tally(tally, verdicts.filter(verdict => verdict.group == group))
+      tally.example_count > 0
+        and is_tally(tally, verdicts.filter(verdict => verdict.group == group))
     }
 }
 
 fn Audit.of(verdicts: [Verdict]) -> Audit {
   claim is_audit(result, verdicts)
 
+  by_group = verdicts.group_by(verdict => verdict.group)
   var groups = Map<Text, Tally>()
-  for group, members in verdicts.group_by(verdict => verdict.group) {
+  for group, members in by_group {
+    invariant every name, _ in by_group { _rest.has(name) or groups.has(name) }
     invariant every done, tally in groups {
-      is_tally(tally, verdicts.filter(verdict => verdict.group == done))
+      tally.example_count > 0 and is_tally(tally, verdicts.filter(verdict => verdict.group == done))
     }
 
+    prove identical(members, verdicts.filter(verdict => verdict.group == group))
     groups[group] = Tally.of(members)
   }
 

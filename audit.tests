@@ -26,6 +26,12 @@ test "an unbounded range covers its outcome, and shows in the mean size" {
   expect audit.overall.mean_size() == F64.infinity()
 }
 
+test "a total size that's too large for a float is infinite" {
+  predictor = RangePredictor.calibrate([missed_by(6e307, "")], 0.5)
+  expect predictor.audit([missed_by(1.0, "")]).overall.mean_size() == 1.2e308
+  expect predictor.audit(List.filled(2, missed_by(1.0, ""))).overall.mean_size() == F64.infinity()
+}
+
 test "an audit of label sets counts an empty set as a miss" {
   predictor = LabelPredictor.calibrate([LabelExample { weights: [0.6, 0.4], label: 1 }], 0.5)
   audit = predictor.audit([

@@ -69,6 +69,8 @@ fn LabelPredictor.judge(self, example: LabelExample) -> Verdict {
     result.is_covered == (-example.weights[example.label] <= @cutoff(example.group).score)
   }
 
+  claim result.size == F64(example.weights.count(w => -w <= @cutoff(example.group).score))
+
   labels = labels_within(example.weights, @cutoff(example.group).score)
   Verdict { group: example.group, is_covered: labels.has(example.label), size: F64(labels.size) }
 }
@@ -79,6 +81,7 @@ fn labels_within(weights: [F64], cutoff: F64) -> List<Int> {
   }
 
   claim is_rising(result)
+  claim result.size == weights.count(weight => -weight <= cutoff)
 
   var labels = List<Int>()
   for label, weight in weights {

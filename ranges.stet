@@ -84,6 +84,7 @@ fn RangePredictor.judge(self, example: NumberExample) -> Verdict {
   claim result.group == example.group
   spec told = @range_for(example.prediction, example.group)
   claim result.is_covered == (told.low <= example.outcome <= told.high)
+  claim identical(result.size, told.high - told.low)
 
   range = @range_for(example.prediction, example.group)
   Verdict { group: example.group, is_covered: range.has(example.outcome), size: range.width() }

@@ -88,7 +88,7 @@ test "an audit agrees with asking for each range" (
     add_answer(edit expected, example.group, range.has(example.outcome), range.high - range.low)
   }
 
-  expect predictor.audit(examples).groups == expected
+  expect predictor.audit(examples).groups.entry_list() == expected.entry_list()
 }
 
 test "an audit agrees with asking for each set" (
@@ -105,7 +105,7 @@ test "an audit agrees with asking for each set" (
     add_answer(edit expected, example.group, labels.has(example.label), F64(labels.size))
   }
 
-  expect predictor.audit(examples).groups == expected
+  expect predictor.audit(examples).groups.entry_list() == expected.entry_list()
 }
 
 fn add_answer(edit tallies: Map<Text, Tally>, group: Str, is_covered: Bool, size: F64) {
