@@ -189,3 +189,56 @@ pub fn no_narrower_margin_would_do(
 
   RangePredictor.calibrate(examples, coverage, grouping).cutoff(group)
 }
+
+// The same scores have only one cutoff.
+proof fn cutoff_is_unique(first: Cutoff, second: Cutoff, scores: [F64], coverage: Coverage) {
+  require is_cutoff(first, scores, coverage), is_cutoff(second, scores, coverage)
+  claim first.score == second.score
+
+  prove first.rank == second.rank
+}
+
+// Other groups' examples can be added, removed or changed, and this group is told the same.
+pub fn other_groups_never_change_a_range(
+  before: [NumberExample],
+  after: [NumberExample],
+  coverage: Coverage,
+  prediction: F64,
+  group: Text,
+) -> Bool {
+  spec own = before.filter(e => e.group == group)
+  spec is_unchanged = identical(own, after.filter(e => e.group == group))
+  claim if succeeds and is_unchanged { result }
+
+  first = RangePredictor.calibrate(before, coverage, :per_group)
+  second = RangePredictor.calibrate(after, coverage, :per_group)
+  prove if is_unchanged { first.cutoff(group).score == second.cutoff(group).score } by {
+    cutoff_is_unique(first.cutoff(group), second.cutoff(group), own.map(e => e.error()), coverage)
+  }
+
+  proof rounding_keeps_order(prediction, first.cutoff(group).score, second.cutoff(group).score)
+  proof rounding_keeps_order(prediction, second.cutoff(group).score, first.cutoff(group).score)
+  first.predict(prediction, group) == second.predict(prediction, group)
+}
+
+pub fn other_groups_never_change_a_set(
+  before: [LabelExample],
+  after: [LabelExample],
+  coverage: Coverage,
+  weights: [F64],
+  label: Int,
+  group: Text,
+) -> Bool {
+  spec own = before.filter(e => e.group == group)
+  spec is_unchanged = identical(own, after.filter(e => e.group == group))
+  claim if succeeds and is_unchanged { result }
+
+  first = LabelPredictor.calibrate(before, coverage, :per_group)
+  second = LabelPredictor.calibrate(after, coverage, :per_group)
+  spec scores = own.map(e => -e.true_weight())
+  prove if is_unchanged { first.cutoff(group).score == second.cutoff(group).score } by {
+    cutoff_is_unique(first.cutoff(group), second.cutoff(group), scores, coverage)
+  }
+
+  first.predict(weights, group).has(label) == second.predict(weights, group).has(label)
+}

@@ -34,3 +34,13 @@ test "a cutoff is no wider than the distance at its rank" {
   examples = [1.0, -2.0, 3.0].map(outcome => NumberExample { prediction: 0.0, outcome })
   expect no_narrower_margin_would_do(examples, 0.5, :pooled, 1.9, "").score == 2.0
 }
+
+test "another group's examples only change that group's answers" {
+  numbers = ["a", "b"].map(group => NumberExample { prediction: 0.0, outcome: 1.0, group })
+  expect other_groups_never_change_a_range(numbers[..1], numbers, 0.5, 3.0, "a")
+  expect not other_groups_never_change_a_range(numbers[..1], numbers, 0.5, 3.0, "b")
+
+  labels = ["a", "b"].map(group => LabelExample { weights: [0.9, 0.1], label: 0, group })
+  expect other_groups_never_change_a_set(labels[..1], labels, 0.5, [0.9, 0.1], 1, "a")
+  expect not other_groups_never_change_a_set(labels[..1], labels, 0.5, [0.9, 0.1], 1, "b")
+}
