@@ -5,6 +5,11 @@ import ./conformal {
   is_cutoff,
 }
 
+part proofs/left_out
+
+// The number of units in a coverage of 1. The laws don't take this from the code that they judge.
+const full_units = Coverage(1).units
+
 pub fn higher_coverage_never_shrinks_a_range(
   examples: [NumberExample],
   lower: Coverage,
@@ -61,7 +66,7 @@ pub fn higher_coverage_never_removes_a_label(
 
 // With n examples, even the largest score only promises a coverage of n / (n + 1).
 spec fn are_too_few(count: Int, coverage: Coverage) -> Bool {
-  count * Coverage(1).units < (count + 1) * coverage.units
+  count * full_units < (count + 1) * coverage.units
 }
 
 pub fn too_few_examples_give_an_unbounded_range(
@@ -98,7 +103,7 @@ pub fn too_few_examples_give_every_label(
 
 // Says whether `part` of `count` examples and one new one is at least the coverage.
 spec fn reaches(part: Int, count: Int, coverage: Coverage) -> Bool {
-  part * Coverage(1).units >= (count + 1) * coverage.units
+  part * full_units >= (count + 1) * coverage.units
 }
 
 // Take a test that only gets easier as the score rises. The cutoff fails it just when enough of the
@@ -241,4 +246,46 @@ pub fn other_groups_never_change_a_set(
   }
 
   first.predict(weights, group).has(label) == second.predict(weights, group).has(label)
+}
+
+// This is the promise of coverage. Leave each of a group's examples out in turn, calibrate on all
+// the rest, and count how many are in their sets. If any of them is as likely as another to be the
+// new one, the share that's counted is its chance of being covered.
+pub fn enough_left_out_labels_are_covered(
+  examples: [LabelExample],
+  coverage: Coverage,
+  grouping: Grouping,
+  group: Text,
+) -> Int {
+  spec peers = examples.filter(e => grouping == :pooled or e.group == group)
+  claim if succeeds { result * full_units >= peers.size * coverage.units }
+  claim if succeeds { result <= peers.size }
+
+  _ = LabelPredictor.calibrate(examples, coverage, grouping)  // This refuses any bad example.
+  spec scores = peers.map(e => -e.true_weight())
+  prove every score in scores { not score.is_nan() }
+  proof enough_are_not_outliers(scores, coverage)
+
+  var covered = 0
+  for at, new in examples {
+    invariant covered <= examples[..at].count(e => grouping == :pooled or e.group == group)
+    invariant covered >= examples[..at].count(
+      e => (grouping == :pooled or e.group == group)
+        and not is_outlier(-e.true_weight(), scores, coverage)
+    )
+
+    if grouping == :per_group and new.group != group { continue }
+    predictor = LabelPredictor.calibrate(examples[..at] + examples[at + 1..], coverage, grouping)
+    proof is_within_cutoff_of_others(
+      examples,
+      at,
+      e => grouping == :pooled or e.group == group,
+      e => -e.true_weight(),
+      predictor.cutoff(group),
+      coverage,
+    )
+    if predictor.predict(new.weights, group).has(new.label) { covered += 1 }
+  }
+
+  covered
 }

@@ -44,3 +44,17 @@ test "another group's examples only change that group's answers" {
   expect other_groups_never_change_a_set(labels[..1], labels, 0.5, [0.9, 0.1], 1, "a")
   expect not other_groups_never_change_a_set(labels[..1], labels, 0.5, [0.9, 0.1], 1, "b")
 }
+
+test "with no ties, just enough left-out labels are covered, and with ties there may be more" {
+  day = [0.9, 0.6, 0.3, 0.1].map(weight => LabelExample {
+    weights: [weight],
+    label: 0,
+    group: "day",
+  })
+
+  night = List.filled(4, LabelExample { weights: [0.2], label: 0, group: "night" })
+  expect enough_left_out_labels_are_covered(day + night, 0.5, :per_group, "day") == 2
+  expect enough_left_out_labels_are_covered(day + night, 0.51, :per_group, "day") == 3
+  expect enough_left_out_labels_are_covered(day + night, 0.5, :per_group, "night") == 4
+  expect enough_left_out_labels_are_covered(day + night, 0.5, :pooled, "") == 7
+}
