@@ -289,3 +289,44 @@ pub fn enough_left_out_labels_are_covered(
 
   covered
 }
+
+// The same promise for ranges.
+pub fn enough_left_out_outcomes_are_covered(
+  examples: [NumberExample],
+  coverage: Coverage,
+  grouping: Grouping,
+  group: Text,
+) -> Int {
+  spec peers = examples.filter(e => grouping == :pooled or e.group == group)
+  claim if succeeds { result * full_units >= peers.size * coverage.units }
+  claim if succeeds { result <= peers.size }
+
+  _ = RangePredictor.calibrate(examples, coverage, grouping)  // This refuses any bad example.
+  spec errors = peers.map(e => e.error())
+  prove every e in examples { e.error() >= 0.0 }
+  prove every error in errors { not error.is_nan() }
+  proof enough_are_not_outliers(errors, coverage)
+
+  var covered = 0
+  for at, new in examples {
+    invariant covered <= examples[..at].count(e => grouping == :pooled or e.group == group)
+    invariant covered >= examples[..at].count(
+      e => (grouping == :pooled or e.group == group) and not is_outlier(e.error(), errors, coverage)
+    )
+
+    if grouping == :per_group and new.group != group { continue }
+    predictor = RangePredictor.calibrate(examples[..at] + examples[at + 1..], coverage, grouping)
+    proof is_within_cutoff_of_others(
+      examples,
+      at,
+      e => grouping == :pooled or e.group == group,
+      e => e.error(),
+      predictor.cutoff(group),
+      coverage,
+    )
+    proof rounding_keeps_order(new.prediction, new.error(), predictor.cutoff(group).score)
+    if predictor.predict(new.prediction, group).has(new.outcome) { covered += 1 }
+  }
+
+  covered
+}

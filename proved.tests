@@ -58,3 +58,13 @@ test "with no ties, just enough left-out labels are covered, and with ties there
   expect enough_left_out_labels_are_covered(day + night, 0.5, :per_group, "night") == 4
   expect enough_left_out_labels_are_covered(day + night, 0.5, :pooled, "") == 7
 }
+
+test "just enough left-out outcomes are covered, and a tie that rounds isn't lost" {
+  city =
+    [1.0, -2.0, 3.0, -4.0].map(outcome => NumberExample { prediction: 0.0, outcome, group: "city" })
+  country = List.filled(4, NumberExample { prediction: 0.2, outcome: 0.9, group: "country" })
+  expect enough_left_out_outcomes_are_covered(city + country, 0.5, :per_group, "city") == 2
+  expect enough_left_out_outcomes_are_covered(city + country, 0.51, :per_group, "city") == 3
+  expect enough_left_out_outcomes_are_covered(city + country, 0.5, :per_group, "country") == 4
+  expect enough_left_out_outcomes_are_covered(city + country, 0.75, :pooled, "") == 6
+}

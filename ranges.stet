@@ -43,6 +43,12 @@ pub fn RangePredictor.calibrate(
     }
   }
 
+  claim if succeeds {
+    every e in examples {
+      e.prediction - e.error() <= e.outcome <= e.prediction + e.error()
+    }
+  }
+
   check_number_examples(examples)
   scored = examples.map(example => example.scored())
   proof scores_are_of_peers(examples, scored, grouping, e => e.group, e => e.error())
