@@ -101,9 +101,11 @@ spec fn is_rising(labels: [Int]) -> Bool {
 // This ranks as the usual 1 - probability does, but never rounds, so tiny weights stay distinct.
 fn weight_score(weight: F64) -> F64 { -weight }
 
-fn LabelExample.scored(self) -> Scored { Scored { group: @group, score: @score() } }
+fn LabelExample.scored(self) -> Scored {
+  proved require 0 <= @label < @weights.size
 
-fn LabelExample.score(self) -> F64 { weight_score(@weights[@label]) }
+  Scored { group: @group, score: weight_score(@weights[@label]) }
+}
 
 // The weight that the model gave the true label. An example that has none is refused.
 pub spec fn LabelExample.true_weight(self) -> F64 { @weights.get(@label) else F64.nan() }
