@@ -10,11 +10,21 @@ pub data Audit { overall: Tally, groups: Map<Text, Tally> }
 pub data Tally { example_count: Size, covered: Size, total_size: F64 }
 
 // Returns the share of the examples that were covered, or none if there weren't any.
-pub fn Tally.rate(self) -> F64? { @per_example(F64(@covered)) }
+pub fn Tally.rate(self) -> F64? {
+  claim (result is none) == (@example_count == 0)
+  claim if result is some(rate) { identical(rate, F64(@covered) / F64(@example_count)) }
+
+  @per_example(F64(@covered))
+}
 
 // Returns none if there were no examples, and infinity if any range was unbounded or the total
 // is too large for a float.
-pub fn Tally.mean_size(self) -> F64? { @per_example(@total_size) }
+pub fn Tally.mean_size(self) -> F64? {
+  claim (result is none) == (@example_count == 0)
+  claim if result is some(mean) { identical(mean, @total_size / F64(@example_count)) }
+
+  @per_example(@total_size)
+}
 
 fn Tally.per_example(self, total: F64) -> F64? {
   if @example_count == 0 { none } else { total / F64(@example_count) }

@@ -63,6 +63,11 @@ test "an audit refuses a bad example, and doesn't count it as a miss" {
     }
 }
 
+test "a rate is the share that was covered, and not the share that was missed" {
+  tally = Tally { example_count: 4_000_000, covered: 3_000_000, total_size: 10_000_000.0 }
+  expect tally.rate() == 0.75 and tally.mean_size() == 2.5
+}
+
 test "a tally prints its counts, rate and mean size" {
   tally = Tally { example_count: 3, covered: 2, total_size: 4.0 }
   expect "{tally}" == "2 of 3 covered (66.6%), mean size 1.33"
