@@ -29,6 +29,9 @@ pub fn cutoff_of(scores: [F64], coverage: Coverage) -> Cutoff fails BadExample {
   }
 
   claim if succeeds { is_cutoff(result, scores, coverage) }
+  claim if succeeds {
+    result.has_too_few_examples() == (scores.size * whole < (scores.size + 1) * coverage.units)
+  }
 
   if scores.find_where(score => score.is_nan()) is some(index) {
     fail BadExample { index, fault: :not_a_number }

@@ -18,6 +18,13 @@ test "90% takes nine examples" (count: u8) {
   expect cutoff.score == if count < 9 { infinity } else { 1.0 }
 }
 
+test "the examples that are needed are just enough" {
+  coverage: Coverage = each(0.5, 0.97, 0.9999)
+  needed = examples_needed(coverage) else panic("the coverage is below 1")
+  expect not cutoff_of(List.filled(needed, 1.0), coverage).has_too_few_examples()
+  expect cutoff_of(List.filled(needed - 1, 1.0), coverage).has_too_few_examples()
+}
+
 test "an infinite score is ranked like any other" {
   expect cutoff_of([infinity, -infinity, 0.0], 0.25).score == -infinity
   expect cutoff_of([infinity, -infinity, 0.0], 0.5).score == 0.0
