@@ -28,3 +28,13 @@ expect examples_needed(1) is none
 expect read_coverage("0.95") == 0.95
 expect read_coverage("1") == 1
 expect read_coverage(each("0", "-0.5", "1.01", "95", "95%", "", "0.1234567890123456789")) is none
+
+test "a coverage is read to its last decimal place, and never rounded" {
+  expect read_coverage("0.900000000000000001") == 0.900000000000000001
+  expect read_coverage("0.999999999999999999") == 0.999999999999999999
+  expect read_coverage(each("1.000000000000000001", "0.9000000000000000001")) is none
+}
+
+test "every coverage reads back from its text" (coverage: Coverage) {
+  expect read_coverage("{coverage}") == coverage
+}
