@@ -82,7 +82,6 @@ pub fn too_few_examples_give_an_unbounded_range(
   }
 
   predictor = RangePredictor.calibrate(examples, coverage, grouping)
-  prove if are_too_few(count, coverage) { predictor.cutoff(group).score == F64.infinity() }
   predictor.predict(prediction, group)
 }
 

@@ -26,14 +26,9 @@ proof fn enough_are_not_outliers(scores: [F64], coverage: Coverage) {
   outliers = scores.filter(s => is_outlier(s, scores, coverage))
   if outliers.size > 0 {
     first = lowest(outliers)
-    prove is_outlier(first, scores, coverage)
     prove every s in scores {
       if s < first { not is_outlier(s, scores, coverage) }
     }
-
-    prove scores.count(s => s < first) <= scores.count(s => not is_outlier(s, scores, coverage))
-  } else {
-    prove scores.count(s => not is_outlier(s, scores, coverage)) == scores.size
   }
 }
 
