@@ -15,7 +15,9 @@
 4. Asking for higher coverage never shrinks a range or removes a label.
 5. When I ask for groups, my group's answers depend only on my group's examples.
 6. An audit counts just what I'd have been told, and counts each example once.
-7. A bad number is refused, and never skipped or turned into an answer.
+7. A bad number is refused, and never skipped or turned into an answer. I'm told the first bad
+   example.
+8. My range is no wider than the held-out errors call for, and my set has no label twice.
 
 ## Other rules
 - Coverage is above 0 and at most 1, with up to 18 decimal places. A coverage of 1 always has too

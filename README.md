@@ -60,18 +60,27 @@ demo/main.stet is a larger program. It shows a pooled range that covers 91% over
 
 ## What's proved
 These hold for every call that returns. The laws that span several calls are in proved.stet.
-- The rank is exactly ⌈(n + 1) × coverage⌉, and the cutoff is the score at that rank. `examples_needed` is exact too.
-- With too few examples, the answer is an unbounded range or every label.
+- **The coverage holds.** Take any examples, leave each out in turn, and calibrate on the rest. At least the share that you asked for are in their range or set. With `:per_group`, that's so in each group.
+- The rank is exactly ⌈(n + 1) × coverage⌉, and the cutoff is the score at that rank. `examples_needed` and `has_too_few_examples` are exact too.
+- With too few examples, the answer is an unbounded range or every label. `is_unbounded` is true just when a range runs from minus infinity to infinity.
 - With the same examples, higher coverage never shrinks a range or removes a label, even by rounding.
 - A finite outcome is outside its range just when at least that rank's number of held-out errors are too small to reach it. A label is left out just when that many true labels had more weight.
-- With `:per_group`, all of that goes by the group's own examples alone.
-- An audit counts each example once overall and once in its group, and as covered just when `predict` would have covered it.
-- `calibrate`, `predict` and `audit` refuse a NaN, an infinite prediction or outcome, and a true label that has no weight. They refuse nothing else.
+- An error is the distance between the two floats, or the very next float if the distance doesn't reach back to the outcome. So with enough examples, a range's margin is at most one float more than the distance at the rank.
+- A set's labels are in rising order, and none is there twice.
+- With `:per_group`, all of that goes by the group's own examples, and no change to the other groups' examples changes its range or set.
+- An audit counts each example once overall and once in its group, and as covered just when `predict` would have covered it. It lists no other groups. Its sizes add up the widths or the numbers of labels that `predict` would have given, and `rate()` and `mean_size()` divide by the count.
+- `calibrate`, `predict` and `audit` refuse a NaN, an infinite prediction or outcome, and a true label that has no weight. `cutoff_of` refuses a NaN. They refuse nothing else, and a failure names the first bad example and its fault.
+
+No index, sum or division in the package can panic. That doesn't cover running out of memory, or the check below.
+
+### Where the proofs stop
+- They count examples, and don't speak of chance. The share that's covered when left out is a new example's chance only if it's drawn like the held-out ones, which is up to you.
+- They go by float arithmetic. They say which floats are subtracted, added or divided, but not how far that is from the exact answer.
 
 ## What's checked on every call
-- Calibration checks that each example's error, rounded up by one float if need be, reaches back to its outcome, so that a tie isn't lost to rounding. It would panic otherwise. That it never does is only tested.
+- Calibration checks that each example's error, rounded up by one float if need be, reaches back to its outcome, so that a tie isn't lost to rounding. It would panic otherwise. The proof of coverage for ranges relies on that check. That it never panics is only tested, at every scale of float.
 - A coverage is above 0 and at most 1, by its type.
 
 ## What's only tested
-- The step from ranks to a rate of coverage. Tests leave each example out in turn, and count how many are covered, overall and in each group.
-- An audit's rates, sizes and order of groups, the order of a set's labels, which example and fault a failure names, reading a coverage, and all printed text.
+- The defaults, which are `:pooled` and the group "".
+- The order of an audit's groups, reading a coverage, and all printed text, including each fault's words.
