@@ -78,3 +78,9 @@ test "a tally prints its counts, rate and mean size" {
 test "a tally with a miss never prints as 100%" {
   expect "{Tally { example_count: 4023, covered: 4022, total_size: 0.0 }}".contains("(99.9%)")
 }
+
+test "narrow ranges aren't printed as having no width" {
+  predictor = RangePredictor.calibrate([missed_by(0.002, "")], 0.5)
+  expect "{predictor.audit([missed_by(0.001, "")]).overall}"
+    == "1 of 1 covered (100.0%), mean size 0.0040"
+}
