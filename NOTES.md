@@ -27,6 +27,7 @@
 - If an example has two faults, a failure names its prediction's before its outcome's, and a NaN
   weight before a true label that has no weight.
 - A printed tally rounds its percentage down, so it never shows more coverage than there was.
+  Its mean size has two decimal places, or more if it takes more to show two significant digits.
 - A weight may be infinite, as the logarithm of 0 is, and examples may differ in how many weights
   they have.
 - An error, an end or a width of a range, or an audit's total size that's too large for a float

@@ -33,12 +33,22 @@ fn Tally.per_example(self, total: F64) -> F64? {
 Tally is Shown {
   fn text(self) -> Text {
     mean = @mean_size() else return "no examples"
-    size: Text = if mean == F64.infinity() { "unbounded" } else { mean.to_fixed(2) }
+    size = size_text(mean)
 
     // This rounds down, so that a rate just short of its target never looks as if it met it.
     tenths = i128(@covered) * 1000 / @example_count
     "{@covered} of {@example_count} covered ({tenths / 10}.{tenths % 10}%), mean size {size}"
   }
+}
+
+// A size gets two decimal places, or as many as it takes to show two significant digits. If that's
+// more than `to_fixed` can give, it's printed in full, with an exponent.
+fn size_text(size: F64) -> Text {
+  if size == F64.infinity() { return "unbounded" }
+  if not (0.0 < size < 0.1) { return size.to_fixed(2) }
+
+  places = (1.0 - size.log10().floor()).to_int(0, 100) else return "{size}"
+  size.to_fixed(places)
 }
 
 // How the answer for one later example turned out.

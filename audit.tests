@@ -84,3 +84,8 @@ test "narrow ranges aren't printed as having no width" {
   expect "{predictor.audit([missed_by(0.001, "")]).overall}"
     == "1 of 1 covered (100.0%), mean size 0.0040"
 }
+
+test "a size only gets more than two decimal places if it needs them" {
+  expect [0.0, 12.0, 0.1, 0.094, 0.01, 0.006, 2.5e-200].map(size_text)
+    == ["0.00", "12.00", "0.10", "0.094", "0.010", "0.0060", "2.5e-200"]
+}
