@@ -71,14 +71,14 @@ These hold for every call that returns. The laws that span several calls are in 
 - An audit counts each example once overall and once in its group, and as covered just when `predict` would have covered it. It lists no other groups. Its sizes add up the widths or the numbers of labels that `predict` would have given, and `rate()` and `mean_size()` divide by the count.
 - `calibrate`, `predict` and `audit` refuse a NaN, an infinite prediction or outcome, and a true label that has no weight. `cutoff_of` refuses a NaN. They refuse nothing else, and a failure names the first bad example and its fault.
 
-No index, sum or division in the package can panic. That doesn't cover running out of memory, or the check below.
+`calibrate`, `predict`, `audit` and `cutoff_of` never panic. For ranges, that's proved as long as no finite held-out prediction or outcome is above 1e59 in size. No index, sum or division in the package can panic, whatever the numbers. Neither covers running out of memory.
 
 ### Where the proofs stop
 - They count examples, and don't speak of chance. The share that's covered when left out is a new example's chance only if it's drawn like the held-out ones, which is up to you.
 - They go by float arithmetic. They say which floats are subtracted, added or divided, but not how far that is from the exact answer.
 
 ## What's checked on every call
-- Calibration checks that each example's error, rounded up by one float if need be, reaches back to its outcome, so that a tie isn't lost to rounding. It would panic otherwise. The proof of coverage for ranges relies on that check. That it never panics is only tested, at every scale of float.
+- Calibration checks that each example's error, rounded up by one float if need be, reaches back to its outcome, so that a tie isn't lost to rounding. It would panic otherwise. The proof of coverage for ranges relies on that check. It's proved to pass for numbers up to 1e59 in size, which is about the prover's limit. For larger ones that's only tested, at every scale of float.
 - A coverage is above 0 and at most 1, by its type.
 
 ## What's only tested

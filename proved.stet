@@ -2,7 +2,7 @@
 // This isn't a `pub module`, so the package's users can't import it.
 import ./conformal {
   Coverage, Grouping, LabelExample, LabelPredictor, NumberExample, Range, RangePredictor, Cutoff,
-  is_cutoff,
+  cutoff_of, is_cutoff,
 }
 
 part proofs/left_out
@@ -328,4 +328,46 @@ pub fn enough_left_out_outcomes_are_covered(
   }
 
   covered
+}
+
+// Says whether a number is accepted, but too large for the prover to follow its rounding.
+fn is_huge(number: F64) -> Bool { number.is_finite() and number.abs() > 1e59 }
+
+// The laws above only speak of calls that return, so a new `require` or `panic` would leave them
+// true. These three say that each call gives an answer or a failure.
+pub fn ranges_never_panic(
+  examples: [NumberExample],
+  coverage: Coverage,
+  grouping: Grouping,
+  later: [NumberExample],
+  prediction: F64,
+  group: Text,
+) {
+  require not examples.any(e => is_huge(e.prediction) or is_huge(e.outcome))
+  claim never panics
+
+  predictor = RangePredictor.calibrate(examples, coverage, grouping)
+  _ = predictor.predict(prediction, group)
+  _ = predictor.audit(later)
+}
+
+pub fn sets_never_panic(
+  examples: [LabelExample],
+  coverage: Coverage,
+  grouping: Grouping,
+  later: [LabelExample],
+  weights: [F64],
+  group: Text,
+) {
+  claim never panics
+
+  predictor = LabelPredictor.calibrate(examples, coverage, grouping)
+  _ = predictor.predict(weights, group)
+  _ = predictor.audit(later)
+}
+
+pub fn cutoffs_never_panic(scores: [F64], coverage: Coverage) {
+  claim never panics
+
+  _ = cutoff_of(scores, coverage)
 }

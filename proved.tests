@@ -68,3 +68,21 @@ test "just enough left-out outcomes are covered, and a tie that rounds isn't los
   expect enough_left_out_outcomes_are_covered(city + country, 0.5, :per_group, "country") == 4
   expect enough_left_out_outcomes_are_covered(city + country, 0.75, :pooled, "") == 6
 }
+
+test "the largest numbers that the law allows get a range, and bad ones get a failure" {
+  examples = [NumberExample { prediction: -1e59, outcome: 1e59 }]
+  ranges_never_panic(examples, 0.5, :per_group, examples, F64.max_value(), "")
+
+  bad = [NumberExample { prediction: F64.infinity(), outcome: F64.nan() }]
+  expect ranges_never_panic(bad, 0.5, :pooled, [], 0.0, "") fails conformal.BadExample {
+    index: 0,
+    ..,
+  }
+}
+
+test "infinite weights and scores are answered, and so are no weights at all" {
+  weights: List<F64> = [F64.infinity(), -F64.infinity()]
+  examples = [0, 1].map(label => LabelExample { weights, label })
+  sets_never_panic(examples, 0.5, :pooled, examples, weights[..each(0..=2)], "")
+  cutoffs_never_panic(weights, 0.5)
+}
