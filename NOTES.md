@@ -10,7 +10,8 @@
 ## Rules that must always hold
 1. The cutoff's rank is exact. With n examples it's ⌈(n + 1) × coverage⌉, and rounding never moves it.
 2. I get the coverage that I asked for: an outcome that's no more wrong than the cutoff is in its
-   range or set, even at a tie.
+   range or set, even at a tie. That goes by the exact distance between the floats, and not between
+   the decimals that they were written as.
 3. With too few examples, I get an unbounded range or every label, and never a guess.
 4. Asking for higher coverage never shrinks a range or removes a label.
 5. When I ask for groups, my group's answers depend only on my group's examples.

@@ -57,6 +57,7 @@ demo/main.stet is a larger program. It shows a pooled range that covers 91% over
 - **New data has to be drawn like the held-out data,** and the model mustn't have been trained or tuned on either. The package can't check that. An audit of later data shows when it has stopped being true.
 - **It's an average** over both the held-out and the new data, so an audit lands a little above or below it by chance. At 90%, with 1,000 examples of each, it usually lands within three points.
 - **With `:pooled` it's also an average over the groups.** With `:per_group` it holds in each, and each needs enough examples of its own.
+- **Errors that are equal as decimals needn't tie as floats.** With a cutoff of 0.7, the range around 0.2 ends at 0.8999999999999999, and misses 0.9. The coverage still holds. If such ties matter, pass whole numbers, such as cents.
 
 ## What's proved
 These hold for every call that returns. The laws that span several calls are in proved.stet.
@@ -78,7 +79,7 @@ These hold for every call that returns. The laws that span several calls are in 
 - They go by float arithmetic. They say which floats are subtracted, added or divided, but not how far that is from the exact answer.
 
 ## What's checked on every call
-- Calibration checks that each example's error, rounded up by one float if need be, reaches back to its outcome, so that a tie isn't lost to rounding. It would panic otherwise. The proof of coverage for ranges relies on that check. It's proved to pass for numbers up to 1e59 in size, which is about the prover's limit. For larger ones that's only tested, at every scale of float.
+- Calibration checks that each example's error, rounded up by one float if need be, reaches back to its outcome, so that a repeat of the example at the cutoff isn't lost to rounding. It would panic otherwise. The proof of coverage for ranges relies on that check. It's proved to pass for numbers up to 1e59 in size, which is about the prover's limit. For larger ones that's only tested, at every scale of float.
 - A coverage is above 0 and at most 1, by its type.
 
 ## What's only tested

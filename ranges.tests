@@ -65,6 +65,13 @@ test "a tie is covered at the ends of the floats" {
   expect covers_its_own_repeat(extremes[each(0..6)], extremes[each(0..6)])
 }
 
+test "errors that are equal as decimals needn't tie as floats" {
+  smaller = NumberExample { prediction: 0.0, outcome: 0.7 }
+  larger = NumberExample { prediction: 0.2, outcome: 0.9 }
+  expect not RangePredictor.calibrate([smaller], 0.5).predict(0.2).has(0.9)
+  expect RangePredictor.calibrate([larger], 0.5).predict(0.0).has(0.7)
+}
+
 fn error_of(prediction: F64, outcome: F64) -> F64 {
   RangePredictor.calibrate([NumberExample { prediction, outcome }], 0.5).cutoff().score
 }
