@@ -6,6 +6,11 @@
   model's best guess would also keep the guarantee, but would cover more than was asked for.
 - **What does a group get if calibration never saw it?** Here it has too few examples, so it gets an
   unbounded range or every label. Borrowing the other groups' cutoff would promise nothing for it.
+  But a misspelled or forgotten group gets the same, and an audit counts it as covered. Failing
+  would catch that slip, but would also refuse a group that really is new.
+- **Should a tally tell an unbounded range from sizes that overflow?** Here both print as "mean size
+  unbounded", though the second takes widths that add up to over 1.8e308. Telling them apart would
+  take a count of unbounded ranges, as a new field of the public `Tally`.
 
 ## Rules that must always hold
 1. The cutoff's rank is exact. With n examples it's ⌈(n + 1) × coverage⌉, and rounding never moves it.
