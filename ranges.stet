@@ -135,13 +135,8 @@ proof fn rounding_up_is_enough(example: NumberExample) {
 
   if is_moderate {
     prove 0.0 <= distance <= 3e59
-    next_float_is_larger(distance)
     larger_margin_reaches(example.prediction, example.outcome, margin)
   }
-}
-
-proof fn next_float_is_larger(distance: F64) {
-  claim if 0.0 <= distance <= 3e59 { distance < distance.nextafter(F64.infinity()) <= 4e59 }
 }
 
 proof fn larger_margin_reaches(prediction: F64, outcome: F64, margin: F64) {
