@@ -1,40 +1,48 @@
 # Notes
 
 ## Open questions about the spec
-- **May a label set be empty?** Here it may, when the model gives every label less weight than the
-  cutoff asks for. That's the standard method, and an audit counts it as a miss. Always adding the
-  model's best guess would also keep the guarantee, but would cover more than was asked for.
-- **What does a group get if calibration never saw it?** Here it has too few examples, so it gets an
-  unbounded range or every label. Borrowing the other groups' cutoff would promise nothing for it.
-  But a misspelled or forgotten group gets the same, and an audit counts it as covered. Failing
-  would catch that slip, but would also refuse a group that really is new.
-- **Should a tally tell an unbounded range from sizes that overflow?** Here both print as "mean size
-  unbounded", though the second takes widths that add up to over 1.8e308. Telling them apart would
-  take a count of unbounded ranges, as a new field of the public `Tally`.
+None.
 
 ## Rules that must always hold
-1. The cutoff's rank is exact. With n examples it's ⌈(n + 1) × coverage⌉, and rounding never moves it.
-2. I get the coverage that I asked for: an outcome that's no more wrong than the cutoff is in its
-   range or set, even at a tie. That goes by the exact distance between the floats, and not between
-   the decimals that they were written as.
+1. The cutoff's rank is exact. With n examples it's ⌈(n + 1) × coverage⌉, or with separate ends
+   ⌈(n + 1) × (1 + coverage) / 2⌉ for each, and rounding never moves it.
+2. I get the coverage that I asked for, in every shape and with any spreads: an outcome that's no
+   more wrong than the cutoff is in its range or set, even at a tie and at any scale. That goes by
+   the exact distance between the floats, and not between the decimals that they were written as.
+   With separate ends, neither side takes more than half of the misses that I allowed.
 3. With too few examples, I get an unbounded range or every label, and never a guess.
 4. Asking for higher coverage never shrinks a range or removes a label.
 5. When I ask for groups, my group's answers depend only on my group's examples.
-6. An audit counts just what I'd have been told, and counts each example once.
+6. An audit counts just what I'd have been told, and counts each example once. For ranges, those
+   below, those above and those covered add up to the count.
 7. A bad number is refused, and never skipped or turned into an answer. I'm told the first bad
    example.
-8. My range is no wider than the held-out errors call for, and my set has no label twice.
+8. My range is no wider than the held-out errors call for, apart from a few floats of rounding, and
+   my set has no label twice. Where the arithmetic is exact, so are a range's ends.
+9. A forgotten spread never gives an answer. The held-out examples all have one or none has, and
+   that predictor's predictions and audits must match them.
 
 ## Other rules
 - Coverage is above 0 and at most 1, with up to 18 decimal places. A coverage of 1 always has too
   few examples.
 - Groups are compared by their exact text, so "North" and "north" are two groups. An example or a
   prediction that names no group is in the group "".
-- If an example has two faults, a failure names its prediction's before its outcome's, and a NaN
-  weight before a true label that has no weight.
+- With `:per_group`, a group that calibration never saw has too few examples, even if it's only
+  misspelled. An audit counts its examples as covered.
+- A label set may be empty, and an audit counts that as a miss. A label is never below or above its
+  set, so those two counts are 0.
+- If an example has several faults, a failure names its prediction's, then its outcome's, then its
+  spread's. A spread that's a bad number is named as that, even where there should be no spread. A
+  NaN weight is named before a true label that has no weight.
+- The first held-out example decides whether there are spreads, for every group, so a mix fails at
+  the first one that differs from it. A predictor that had no examples at all takes a prediction
+  with or without a spread, and in its audits the first example decides.
 - A printed tally rounds its percentage down, so it never shows more coverage than there was.
   Its mean size has two decimal places, or more if it takes more to show two significant digits.
+  Sizes that overflow print as "unbounded", just as an unbounded range's does.
 - A weight may be infinite, as the logarithm of 0 is, and examples may differ in how many weights
   they have.
-- An error, an end or a width of a range, or an audit's total size that's too large for a float
-  becomes infinite. A range with just one infinite end isn't unbounded.
+- An error, a score, a margin, an end or a size of a range, or an audit's total size that's too
+  large for a float becomes infinite. But a negative error, score or margin stops at the lowest
+  finite float, and a positive score or margin that's too small for a float becomes the smallest
+  one, since those only widen a range. A range with just one infinite end isn't unbounded.
