@@ -6,8 +6,15 @@ part of conformal
 // pooled predictor, since that's the kind that can fail a group while the total looks right.
 pub data Audit { overall: Tally, groups: Map<Text, Tally> }
 
-// A size is a range's width, or the number of labels in a set.
-pub data Tally { example_count: Size, covered: Size, total_size: F64 }
+// A size is a range's width, or the number of labels in a set. `below` and `above` count the
+// outcomes that missed their ranges on each side, so they're 0 for label sets.
+pub data Tally {
+  example_count: Size,
+  covered: Size,
+  total_size: F64,
+  below: Size = 0,
+  above: Size = 0,
+}
 
 // Returns the share of the examples that were covered, or none if there weren't any.
 pub fn Tally.rate(self) -> F64? {
@@ -52,11 +59,15 @@ fn size_text(size: F64) -> Text {
 }
 
 // How the answer for one later example turned out.
-data Verdict { group: Str, is_covered: Bool, size: F64 }
+data Verdict { group: Str, landing: Landing, size: F64 }
+
+type Landing = covered | below | above | not_in_set
 
 spec fn is_tally(tally: Tally, verdicts: [Verdict]) -> Bool {
   tally.example_count == verdicts.size
-    and tally.covered == verdicts.count(v => v.is_covered)
+    and tally.covered == verdicts.count(v => v.landing == :covered)
+    and tally.below == verdicts.count(v => v.landing == :below)
+    and tally.above == verdicts.count(v => v.landing == :above)
     and identical(tally.total_size, verdicts.sum(v => v.size))
 }
 
@@ -90,7 +101,9 @@ fn Audit.of(verdicts: [Verdict]) -> Audit {
 fn Tally.of(verdicts: [Verdict]) -> Tally {
   Tally {
     example_count: verdicts.size,
-    covered: verdicts.count(verdict => verdict.is_covered),
+    covered: verdicts.count(verdict => verdict.landing == :covered),
     total_size: verdicts.sum(verdict => verdict.size),
+    below: verdicts.count(verdict => verdict.landing == :below),
+    above: verdicts.count(verdict => verdict.landing == :above),
   }
 }

@@ -17,6 +17,19 @@ test "an audit shows the group that a pooled predictor fails" {
   expect audit.groups.values().map(counts) == [(0, 2), (2, 2)]
 }
 
+test "an audit counts the outcomes below and above their ranges, overall and in each group" {
+  audit = RangePredictor.calibrate([missed_by(2.0, "")], 0.5).audit([
+    missed_by(-3.0, "a"),
+    missed_by(-2.0, "a"),
+    missed_by(2.5, "a"),
+    missed_by(2.0, "b"),
+    missed_by(9.0, "b"),
+  ])
+  expect audit.overall
+    == Tally { example_count: 5, covered: 2, total_size: 20.0, below: 1, above: 2 }
+  expect audit.groups.values().map(tally => (tally.below, tally.above)) == [(1, 1), (0, 1)]
+}
+
 test "an unbounded range covers its outcome, and shows in the mean size" {
   predictor = RangePredictor.calibrate([missed_by(2.0, "seen")], 0.5, :per_group)
   audit = predictor.audit([missed_by(9.0, "seen"), missed_by(9.0, "new")])

@@ -66,13 +66,18 @@ pub fn LabelPredictor.audit(self, examples: [LabelExample]) -> Audit fails BadEx
 fn LabelPredictor.judge(self, example: LabelExample) -> Verdict {
   claim result.group == example.group
   claim if example.is_valid() {
-    result.is_covered == (-example.weights[example.label] <= @cutoff(example.group).score)
+    is_covered = -example.weights[example.label] <= @cutoff(example.group).score
+    result.landing == if is_covered { :covered } else { :not_in_set }
   }
 
   claim result.size == F64(example.weights.count(w => -w <= @cutoff(example.group).score))
 
   labels = labels_within(example.weights, @cutoff(example.group).score)
-  Verdict { group: example.group, is_covered: labels.has(example.label), size: F64(labels.size) }
+  Verdict {
+    group: example.group,
+    landing: if labels.has(example.label) { :covered } else { :not_in_set },
+    size: F64(labels.size),
+  }
 }
 
 fn labels_within(weights: [F64], cutoff: F64) -> List<Int> {

@@ -89,11 +89,17 @@ pub fn RangePredictor.audit(self, examples: [NumberExample]) -> Audit fails BadE
 fn RangePredictor.judge(self, example: NumberExample) -> Verdict {
   claim result.group == example.group
   spec told = @range_for(example.prediction, example.group)
-  claim result.is_covered == (told.low <= example.outcome <= told.high)
+  claim (result.landing == :covered) == (told.low <= example.outcome <= told.high)
+  claim (result.landing == :below) == (example.outcome < told.low)
+  claim result.landing != :not_in_set
   claim identical(result.size, told.high - told.low)
 
   range = @range_for(example.prediction, example.group)
-  Verdict { group: example.group, is_covered: range.has(example.outcome), size: range.width() }
+  Verdict { group: example.group, landing: range.landing(example.outcome), size: range.width() }
+}
+
+fn Range.landing(self, outcome: F64) -> Landing {
+  if @has(outcome) { :covered } else if outcome < @low { :below } else { :above }
 }
 
 fn RangePredictor.range_for(self, prediction: F64, group: Str) -> Range {

@@ -86,6 +86,8 @@ test "an audit agrees with asking for each range" (
   for example in examples {
     range = predictor.predict(example.prediction, example.group)
     add_answer(edit expected, example.group, range.has(example.outcome), range.high - range.low)
+    expected[example.group].below += Int(example.outcome < range.low)
+    expected[example.group].above += Int(example.outcome > range.high)
   }
 
   expect predictor.audit(examples).groups.entry_list() == expected.entry_list()
