@@ -5,4 +5,4 @@ pub module
 // The claims are about calls that return, so every index and sum has to be proved safe too.
 must only panic explicitly
 
-part audit, coverage, cutoff, faults, groups, labels, ranges, shapes
+part audit, coverage, cutoff, faults, groups, labels, ranges, scores, shapes
