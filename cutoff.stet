@@ -10,9 +10,18 @@ pub fn Cutoff.has_too_few_examples(self) -> Bool { @rank > @example_count }
 
 // Says what the cutoff of `scores` is, by counting and not by sorting.
 pub spec fn is_cutoff(cutoff: Cutoff, scores: [F64], coverage: Coverage) -> Bool {
-  needed = (scores.size + 1) * coverage.units
+  is_shape_cutoff(cutoff, scores, coverage, :symmetric)
+}
+
+// The same, at the rank that a shape takes.
+internal spec fn is_shape_cutoff(
+  cutoff: Cutoff,
+  scores: [F64],
+  coverage: Coverage,
+  shape: Shape,
+) -> Bool {
   cutoff.example_count == scores.size
-    and (cutoff.rank - 1) * whole < needed <= cutoff.rank * whole
+    and is_rank(cutoff.rank, scores.size, coverage, shape)
     and if cutoff.rank > scores.size {
       cutoff.score == F64.infinity()
     } else {
@@ -37,14 +46,14 @@ pub fn cutoff_of(scores: [F64], coverage: Coverage) -> Cutoff fails BadExample {
     fail BadExample { index, fault: :not_a_number }
   }
 
-  pick_cutoff(scores, coverage)
+  pick_cutoff(scores, coverage, :symmetric)
 }
 
-fn pick_cutoff(scores: [F64], coverage: Coverage) -> Cutoff {
+fn pick_cutoff(scores: [F64], coverage: Coverage, shape: Shape) -> Cutoff {
   proved require every score in scores { not score.is_nan() }
-  claim is_cutoff(result, scores, coverage)
+  claim is_shape_cutoff(result, scores, coverage, shape)
 
-  position = rank(scores.size, coverage)
+  position = rank(scores.size, coverage, shape)
   score = if position > scores.size { F64.infinity() } else { nth_smallest(scores, position) }
   Cutoff { score, rank: position, example_count: scores.size }
 }

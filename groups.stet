@@ -44,33 +44,38 @@ proof fn scores_are_of_peers<T: Exact>(
   }
 }
 
-fn Cutoffs.pick(scored: [Scored], coverage: Coverage, grouping: Grouping) -> Cutoffs {
+fn Cutoffs.pick(
+  scored: [Scored],
+  coverage: Coverage,
+  grouping: Grouping,
+  shape: Shape = :symmetric,
+) -> Cutoffs {
   proved require every example in scored { not example.score.is_nan() }
   claim every group: Text {
-    is_cutoff(result.for_group(group), scores_for(group, scored, grouping), coverage)
+    is_shape_cutoff(result.for_group(group), scores_for(group, scored, grouping), coverage, shape)
   }
 
   match grouping {
-    :pooled => Cutoffs { by_group: Map(), others: pick_cutoff(scores_of(scored), coverage) }
+    :pooled => Cutoffs { by_group: Map(), others: pick_cutoff(scores_of(scored), coverage, shape) }
     :per_group => Cutoffs {
-      by_group: pick_each(scored, coverage),
-      others: pick_cutoff([], coverage),
+      by_group: pick_each(scored, coverage, shape),
+      others: pick_cutoff([], coverage, shape),
     }
   }
 }
 
-fn pick_each(scored: [Scored], coverage: Coverage) -> Map<Text, Cutoff> {
+fn pick_each(scored: [Scored], coverage: Coverage, shape: Shape) -> Map<Text, Cutoff> {
   proved require every example in scored { not example.score.is_nan() }
   claim every example in scored { result.has(example.group) }
   claim every group, cutoff in result {
-    is_cutoff(cutoff, scores_for(group, scored, :per_group), coverage)
+    is_shape_cutoff(cutoff, scores_for(group, scored, :per_group), coverage, shape)
   }
 
   groups = scored.group_by(example => example.group)
   var cutoffs = Map<Text, Cutoff>()
   for group, members in groups {
     prove identical(members, scored.filter(example => example.group == group))
-    cutoffs[group] = pick_cutoff(scores_of(members), coverage)
+    cutoffs[group] = pick_cutoff(scores_of(members), coverage, shape)
   }
 
   cutoffs

@@ -26,37 +26,85 @@ Range is Shown {
 }
 
 // Turns a model's predictions into ranges. It keeps none of the examples.
-pub type RangePredictor { cutoffs: Cutoffs }
+pub type RangePredictor { cutoffs: ShapeCutoffs }
 
 // Learns how far off the model tends to be. It fails if a number is NaN or infinite.
 pub fn RangePredictor.calibrate(
   examples: [NumberExample],
   coverage: Coverage,
   grouping: Grouping = :pooled,
+  shape: Shape = :symmetric,
 ) -> RangePredictor fails BadExample {
   claim succeeds == examples.all(e => e.prediction.is_finite() and e.outcome.is_finite())
   claim if fails bad { is_first_bad(bad, examples.map(e => e.fault())) }
+  claim if succeeds { result.shape() == shape }
   claim if succeeds {
     every group: Text {
       peers = examples.filter(e => grouping == :pooled or e.group == group)
-      is_cutoff(result.cutoff(group), peers.map(e => e.error()), coverage)
+      every side: Side {
+        if shape.has(side) {
+          is_shape_cutoff(
+            result.cutoff_on(side, group),
+            peers.map(e => e.error_on(side)),
+            coverage,
+            shape,
+          )
+        }
+      }
     }
   }
 
   claim if succeeds {
-    every e in examples {
-      e.prediction - e.error() <= e.outcome <= e.prediction + e.error()
+    every side: Side {
+      if shape.has(side) {
+        every e in examples { side.allows(e.prediction, e.error_on(side), e.outcome) }
+      }
     }
   }
 
   check_number_examples(examples)
-  scored = examples.map(example => example.scored())
-  proof scores_are_of_peers(examples, scored, grouping, e => e.group, e => e.error())
-  RangePredictor { cutoffs: Cutoffs.pick(scored, coverage, grouping) }
+  RangePredictor { cutoffs: ShapeCutoffs.pick(examples, coverage, grouping, shape) }
 }
 
-// Returns the cutoff that a group's predictions get, and how many examples it came from.
-pub fn RangePredictor.cutoff(self, group: Str = "") -> Cutoff { @cutoffs.for_group(group) }
+// Returns the cutoff that a group's predictions get, and how many examples it came from. Separate
+// ends have two, which differ only in their scores, and this is the upper one.
+pub fn RangePredictor.cutoff(self, group: Str = "") -> Cutoff {
+  match @cutoffs {
+    :symmetric(cutoffs) | :upper_bound(cutoffs) | :lower_bound(cutoffs) => cutoffs.for_group(group)
+    :separate_ends(_, upper) => upper.for_group(group)
+  }
+}
+
+// Returns the cutoff for how far a range reaches below its prediction, or none for an upper bound.
+pub fn RangePredictor.lower_cutoff(self, group: Str = "") -> Cutoff? {
+  match @cutoffs {
+    :symmetric(lower) | :lower_bound(lower) | :separate_ends(lower, _) => lower.for_group(group)
+    :upper_bound(_) => none
+  }
+}
+
+// Returns the cutoff for how far a range reaches above its prediction, or none for a lower bound.
+pub fn RangePredictor.upper_cutoff(self, group: Str = "") -> Cutoff? {
+  match @cutoffs {
+    :symmetric(upper) | :upper_bound(upper) | :separate_ends(_, upper) => upper.for_group(group)
+    :lower_bound(_) => none
+  }
+}
+
+// The shape that it was calibrated with, in the words of the claims.
+internal spec fn RangePredictor.shape(self) -> Shape {
+  match @cutoffs {
+    :symmetric(_) => :symmetric
+    :upper_bound(_) => :upper_bound
+    :lower_bound(_) => :lower_bound
+    :separate_ends(_, _) => :separate_ends
+  }
+}
+
+// The cutoff for one of the sides that its shape has, in the words of the claims.
+internal spec fn RangePredictor.cutoff_on(self, side: Side, group: Str) -> Cutoff {
+  if side == :lower and @lower_cutoff(group) is some(lower) { lower } else { @cutoff(group) }
+}
 
 // Returns the range for a new prediction. It fails if that's NaN or infinite.
 pub fn RangePredictor.predict(self, prediction: F64, group: Str = "") -> Range fails Fault {
@@ -67,8 +115,9 @@ pub fn RangePredictor.predict(self, prediction: F64, group: Str = "") -> Range f
 
   claim if succeeds { identical(result, @range_for(prediction, group)) }
   claim if succeeds {
-    margin = @cutoff(group).score
-    identical(result, Range { low: prediction - margin, high: prediction + margin })
+    low = @lower_cutoff(group).map(cutoff => prediction - cutoff.score) else -F64.infinity()
+    high = @upper_cutoff(group).map(cutoff => prediction + cutoff.score) else F64.infinity()
+    identical(result, Range { low, high })
   }
 
   if number_fault(prediction) is some(fault) { fail fault }
@@ -103,11 +152,15 @@ fn Range.landing(self, outcome: F64) -> Landing {
 }
 
 fn RangePredictor.range_for(self, prediction: F64, group: Str) -> Range {
-  range_around(prediction, @cutoff(group).score)
-}
-
-fn range_around(prediction: F64, margin: F64) -> Range {
-  Range { low: prediction - margin, high: prediction + margin }
+  match @cutoffs {
+    :symmetric(both) => Side.both.range(prediction, both.for_group(group).score)
+    :upper_bound(upper) => Side.upper.range(prediction, upper.for_group(group).score)
+    :lower_bound(lower) => Side.lower.range(prediction, lower.for_group(group).score)
+    :separate_ends(lower, upper) => Range {
+      low: prediction - lower.for_group(group).score,
+      high: prediction + upper.for_group(group).score,
+    }
+  }
 }
 
 // What's wrong with an example. If both numbers are bad, it's the prediction's fault that's named.

@@ -1,0 +1,94 @@
+const infinity = F64.infinity()
+
+// Nine trips that were each predicted at 30 minutes, and mostly ran late.
+fn trips() -> List<NumberExample> {
+  [28.0, 29.0, 30.0, 31.0, 32.0, 34.0, 37.0, 42.0, 50.0].map(outcome => NumberExample {
+    prediction: 30.0,
+    outcome,
+  })
+}
+
+fn from_trips(coverage: Coverage, shape: Shape) -> RangePredictor {
+  RangePredictor.calibrate(trips(), coverage, :pooled, shape)
+}
+
+fn ends_for_40(coverage: Coverage, shape: Shape) -> (F64, F64) {
+  range = from_trips(coverage, shape).predict(40.0)
+  (range.low, range.high)
+}
+
+test "each shape has its own ends, and symmetric is the default" {
+  expect ends_for_40(0.8, :symmetric) == (28.0, 52.0)
+  expect ends_for_40(0.8, :separate_ends) == (38.0, 60.0)
+  expect ends_for_40(0.8, :upper_bound) == (-infinity, 52.0)
+  expect ends_for_40(0.8, :lower_bound) == (39.0, infinity)
+  expect RangePredictor.calibrate(trips(), 0.8).predict(40.0) == Range { low: 28.0, high: 52.0 }
+}
+
+test "a one-sided range prints as any other does" {
+  expect "{from_trips(0.8, :upper_bound).predict(40.0)}" == "-Infinity to 52"
+  expect "{from_trips(0.8, :lower_bound).predict(40.0)}" == "39 to Infinity"
+}
+
+test "the last decimal place of a coverage moves a shape's ends" {
+  expect ends_for_40(0.800000000000000001, :separate_ends) == (-infinity, infinity)
+  expect ends_for_40(0.800000000000000001, :upper_bound) == (-infinity, 60.0)
+  expect from_trips(0.800000000000000001, :separate_ends).lower_cutoff()
+    == Cutoff { score: infinity, rank: 10, example_count: 9 }
+}
+
+test "too few examples give an unbounded range in every shape" {
+  predictor = from_trips(0.91, each(Shape.all))
+  expect predictor.predict(40.0).is_unbounded() and predictor.cutoff().has_too_few_examples()
+}
+
+test "a biased model's range may leave out its own prediction" {
+  expect ends_for_40(0.5, :lower_bound) == (42.0, infinity)
+  expect ends_for_40(0.2, :separate_ends) == (41.0, 44.0)
+  expect ends_for_40(0.1, :upper_bound) == (-infinity, 38.0)
+}
+
+// Returns the scores of the lower cutoff, the upper cutoff, and the one that names no end.
+fn scores_at_80(shape: Shape) -> (F64?, F64?, F64) {
+  predictor = from_trips(0.8, shape)
+  (predictor.lower_cutoff()?.score, predictor.upper_cutoff()?.score, predictor.cutoff().score)
+}
+
+test "each end's cutoff can be read, and an open end has none" {
+  expect scores_at_80(:symmetric) == (12.0, 12.0, 12.0)
+  expect scores_at_80(:separate_ends) == (2.0, 20.0, 20.0)
+  expect scores_at_80(:upper_bound) == (none, 12.0, 12.0)
+  expect scores_at_80(:lower_bound) == (1.0, none, 1.0)
+}
+
+test "each group has its own cutoffs in every shape" {
+  shape = each(Shape.all)
+  others = List.filled(9, NumberExample { prediction: 0.0, outcome: 99.0, group: "other" })
+  predictor = RangePredictor.calibrate(others + trips(), 0.8, :per_group, shape)
+  expect predictor.predict(40.0) == from_trips(0.8, shape).predict(40.0)
+  expect predictor.lower_cutoff() == from_trips(0.8, shape).lower_cutoff()
+  expect predictor.upper_cutoff() == from_trips(0.8, shape).upper_cutoff()
+  expect predictor.upper_cutoff("other")?.score == if shape == :lower_bound { none } else { 99.0 }
+  expect predictor.predict(40.0, "unseen").is_unbounded()
+}
+
+// Three copies are enough for every shape at 50%.
+fn covers_its_repeat(prediction: F64, outcome: F64, shape: Shape) -> Bool {
+  examples = List.filled(3, NumberExample { prediction, outcome })
+  range = RangePredictor.calibrate(examples, 0.5, :pooled, shape).predict(prediction)
+  range.has(outcome)
+}
+
+test "a tie is covered in every shape, for numbers with one decimal place" {
+  shape = each(Shape.all)
+  for prediction in -30..=30 {
+    for outcome in -30..=30 {
+      expect covers_its_repeat(F64(prediction) / 10.0, F64(outcome) / 10.0, shape)
+    }
+  }
+}
+
+test "a tie is covered in every shape, even if its error overflows" {
+  extremes = [F64.max_value(), -F64.max_value(), F64.from_bits(1), -0.0, 1.0, 1e16]
+  expect covers_its_repeat(extremes[each(0..6)], extremes[each(0..6)], each(Shape.all))
+}
