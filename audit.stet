@@ -6,8 +6,9 @@ part of conformal
 // pooled predictor, since that's the kind that can fail a group while the total looks right.
 pub data Audit { overall: Tally, groups: Map<Text, Tally> }
 
-// A size is a range's width, or the number of labels in a set. `below` and `above` count the
-// outcomes that missed their ranges on each side, so they're 0 for label sets.
+// A size is a range's width, the distance from a prediction to its one-sided bound, or the number
+// of labels in a set. `below` and `above` count the outcomes that missed their ranges on each side,
+// so they're 0 for label sets.
 pub data Tally {
   example_count: Size,
   covered: Size,

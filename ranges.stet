@@ -10,7 +10,13 @@ pub data Range { low: F64, high: F64 }
 
 pub fn Range.has(self, outcome: F64) -> Bool { @low <= outcome <= @high }
 
-pub fn Range.width(self) -> F64 { @high - @low }
+// Negative cutoffs can make both ends overflow the same way. Subtracting those would give a NaN.
+pub fn Range.width(self) -> F64 {
+  claim if @low < @high or @low.is_finite() { identical(result, @high - @low) }
+  claim if @low <= @high { result >= 0.0 }
+
+  if @low == @high and not @low.is_finite() { F64.infinity() } else { @high - @low }
+}
 
 // Returns true if the range rules out no outcome. One with just one infinite end still does.
 pub fn Range.is_unbounded(self) -> Bool {
@@ -141,10 +147,20 @@ fn RangePredictor.judge(self, example: NumberExample) -> Verdict {
   claim (result.landing == :covered) == (told.low <= example.outcome <= told.high)
   claim (result.landing == :below) == (example.outcome < told.low)
   claim result.landing != :not_in_set
-  claim identical(result.size, told.high - told.low)
+  claim identical(result.size, match @shape() {
+    :symmetric | :separate_ends => told.width()
+    :upper_bound => (told.high - example.prediction).abs()
+    :lower_bound => (example.prediction - told.low).abs()
+  })
 
   range = @range_for(example.prediction, example.group)
-  Verdict { group: example.group, landing: range.landing(example.outcome), size: range.width() }
+  size = match @cutoffs {
+    :symmetric(_) | :separate_ends(_, _) => range.width()
+    :upper_bound(_) => (range.high - example.prediction).abs()
+    :lower_bound(_) => (example.prediction - range.low).abs()
+  }
+
+  Verdict { group: example.group, landing: range.landing(example.outcome), size }
 }
 
 fn Range.landing(self, outcome: F64) -> Landing {

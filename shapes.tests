@@ -72,6 +72,42 @@ test "each group has its own cutoffs in every shape" {
   expect predictor.predict(40.0, "unseen").is_unbounded()
 }
 
+fn later_trips(coverage: Coverage, shape: Shape) -> Tally {
+  later = [38.0, 39.0, 52.0, 53.0, 60.0].map(outcome => NumberExample { prediction: 40.0, outcome })
+  from_trips(coverage, shape).audit(later).overall
+}
+
+test "an audit of separate ends counts the misses on each side, and prints as any other does" {
+  expect ends_for_40(0.6, :separate_ends) == (39.0, 52.0)
+  tally = later_trips(0.6, :separate_ends)
+  expect (tally.covered, tally.below, tally.above) == (2, 1, 2)
+  expect "{tally}" == "2 of 5 covered (40.0%), mean size 13.00"
+}
+
+test "a one-sided range's size is the distance to its bound, on whichever side that is" {
+  upper = later_trips(0.8, :upper_bound)
+  expect (upper.covered, upper.below, upper.above) == (3, 0, 2) and upper.mean_size() == 12.0
+
+  lower = later_trips(0.5, :lower_bound)
+  expect (lower.covered, lower.below, lower.above) == (3, 2, 0) and lower.mean_size() == 2.0
+
+  expect later_trips(0.1, :upper_bound).mean_size() == 2.0
+  expect later_trips(0.8, :lower_bound).mean_size() == 1.0
+}
+
+test "too few examples give an unbounded size in every shape" {
+  expect "{later_trips(0.91, each(Shape.all))}" == "5 of 5 covered (100.0%), mean size unbounded"
+}
+
+test "a range whose ends both overflow the same way has an unbounded size, and not a NaN" {
+  huge = each(1e308, -1e308)
+  examples = List.filled(3, NumberExample { prediction: 0.0, outcome: huge })
+  predictor = RangePredictor.calibrate(examples, 0.5, :pooled, :separate_ends)
+  tally = predictor.audit([NumberExample { prediction: huge, outcome: huge }]).overall
+  expect "{tally}" == "0 of 1 covered (0.0%), mean size unbounded"
+  expect (tally.below, tally.above) == if huge > 0.0 { (1, 0) } else { (0, 1) }
+}
+
 // Three copies are enough for every shape at 50%.
 fn covers_its_repeat(prediction: F64, outcome: F64, shape: Shape) -> Bool {
   examples = List.filled(3, NumberExample { prediction, outcome })
