@@ -2,7 +2,13 @@
 
 part of conformal
 
-pub type Fault = not_a_number | infinite | no_such_label
+pub type Fault =
+  | not_a_number
+  | infinite
+  | no_such_label
+  | bad_spread
+  | missing_spread
+  | unexpected_spread
 
 // `index` is the position of the first bad example, counting from 0.
 pub data BadExample { index: Size, fault: Fault }
@@ -20,6 +26,9 @@ Fault is Shown {
       :not_a_number => "a number is NaN"
       :infinite => "a prediction or an outcome is infinite"
       :no_such_label => "the true label has no weight"
+      :bad_spread => "a spread is zero, negative or infinite"
+      :missing_spread => "there's no spread, but earlier examples had one"
+      :unexpected_spread => "there's a spread, but earlier examples had none"
     }
   }
 }

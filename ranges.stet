@@ -3,7 +3,8 @@
 part of conformal
 
 // A prediction that the model made for something it wasn't trained on, and what really happened.
-pub data NumberExample { prediction: F64, outcome: F64, group: Text = "" }
+// `spread` is your guess at the size of its error, such as a standard deviation.
+pub data NumberExample { prediction: F64, outcome: F64, group: Text = "", spread: F64? = none }
 
 // Both ends are included. An unbounded range runs from minus infinity to infinity.
 pub data Range { low: F64, high: F64 }
@@ -31,19 +32,30 @@ Range is Shown {
   }
 }
 
-// Turns a model's predictions into ranges. It keeps none of the examples.
-pub type RangePredictor { cutoffs: ShapeCutoffs }
+// Turns a model's predictions into ranges. It keeps none of the examples. `has_spreads` is none
+// if there weren't any. Every range is then unbounded, with or without a spread.
+pub type RangePredictor { cutoffs: ShapeCutoffs, has_spreads: Bool? }
 
-// Learns how far off the model tends to be. It fails if a number is NaN or infinite.
+// Learns how far off the model tends to be. It fails if a number is NaN or infinite, if a spread
+// isn't positive, or if only some of the examples have one.
 pub fn RangePredictor.calibrate(
   examples: [NumberExample],
   coverage: Coverage,
   grouping: Grouping = :pooled,
   shape: Shape = :symmetric,
 ) -> RangePredictor fails BadExample {
-  claim succeeds == examples.all(e => e.prediction.is_finite() and e.outcome.is_finite())
-  claim if fails bad { is_first_bad(bad, examples.map(e => e.fault())) }
-  claim if succeeds { result.shape() == shape }
+  spec is_unmixed = examples.all(e => e.spread is none) or examples.all(e => e.spread is not none)
+  claim succeeds == (examples.all(e => e.is_valid()) and is_unmixed)
+  claim if fails bad {
+    is_first_bad(bad, examples.map(e => e.fault(starts_with_spread(examples))))
+  }
+
+  claim if succeeds {
+    result.shape() == shape
+      and (result.has_spreads is none) == examples.is_empty()
+      and every e in examples { result.has_spreads == (e.spread is not none) }
+  }
+
   claim if succeeds {
     every group: Text {
       peers = examples.filter(e => grouping == :pooled or e.group == group)
@@ -51,7 +63,7 @@ pub fn RangePredictor.calibrate(
         if shape.has(side) {
           is_shape_cutoff(
             result.cutoff_on(side, group),
-            peers.map(e => e.error_on(side)),
+            peers.map(e => e.score_on(side)),
             coverage,
             shape,
           )
@@ -63,13 +75,19 @@ pub fn RangePredictor.calibrate(
   claim if succeeds {
     every side: Side {
       if shape.has(side) {
-        every e in examples { side.allows(e.prediction, e.error_on(side), e.outcome) }
+        every e in examples {
+          side.allows(e.prediction, margin_for(e.score_on(side), e.spread), e.outcome)
+        }
       }
     }
   }
 
-  check_number_examples(examples)
-  RangePredictor { cutoffs: ShapeCutoffs.pick(examples, coverage, grouping, shape) }
+  has_spreads = starts_with_spread(examples)
+  check_number_examples(examples, has_spreads)
+  RangePredictor {
+    cutoffs: ShapeCutoffs.pick(examples, coverage, grouping, shape),
+    has_spreads: if examples.is_empty() { none } else { has_spreads },
+  }
 }
 
 // Returns the cutoff that a group's predictions get, and how many examples it came from. Separate
@@ -112,38 +130,43 @@ internal spec fn RangePredictor.cutoff_on(self, side: Side, group: Str) -> Cutof
   if side == :lower and @lower_cutoff(group) is some(lower) { lower } else { @cutoff(group) }
 }
 
-// Returns the range for a new prediction. It fails if that's NaN or infinite.
-pub fn RangePredictor.predict(self, prediction: F64, group: Str = "") -> Range fails Fault {
-  claim succeeds == prediction.is_finite()
-  claim if fails fault {
-    fault == if prediction.is_nan() { :not_a_number } else { :infinite }
-  }
-
-  claim if succeeds { identical(result, @range_for(prediction, group)) }
+// Returns the range for a new prediction. It takes a spread just if the held-out examples had them.
+// It fails if that doesn't match, if a number is NaN or infinite, or if the spread isn't positive.
+pub fn RangePredictor.predict(self, prediction: F64, group: Str = "", spread: F64? = none) -> Range
+    fails Fault {
+  spec is_matched = @has_spreads is none or @has_spreads == (spread is not none)
+  claim succeeds == (prediction.is_finite() and is_usable(spread) and is_matched)
+  claim if fails fault { first_fault(prediction, spread, is_matched) == fault }
+  claim if succeeds { identical(result, @range_for(prediction, group, spread)) }
   claim if succeeds {
-    low = @lower_cutoff(group).map(cutoff => prediction - cutoff.score) else -F64.infinity()
-    high = @upper_cutoff(group).map(cutoff => prediction + cutoff.score) else F64.infinity()
+    below = @lower_cutoff(group).map(cutoff => margin_for(cutoff.score, spread))
+    above = @upper_cutoff(group).map(cutoff => margin_for(cutoff.score, spread))
+    low = below.map(margin => prediction - margin) else -F64.infinity()
+    high = above.map(margin => prediction + margin) else F64.infinity()
     identical(result, Range { low, high })
   }
 
-  if number_fault(prediction) is some(fault) { fail fault }
-  @range_for(prediction, group)
+  needs_spread = @has_spreads else (spread is not none)
+  fault = number_fault(prediction) else spread_fault(spread, needs_spread)
+  if fault is some(found) { fail found }
+  @range_for(prediction, group, spread)
 }
 
 // Counts how often later outcomes were in their ranges. Don't use the calibration examples, which
-// always look good. It fails as `calibrate` does.
+// always look good. It fails as `calibrate` does, or if the spreads don't match the held-out ones.
 pub fn RangePredictor.audit(self, examples: [NumberExample]) -> Audit fails BadExample {
-  claim succeeds == examples.all(e => e.prediction.is_finite() and e.outcome.is_finite())
-  claim if fails bad { is_first_bad(bad, examples.map(e => e.fault())) }
+  spec expected = @has_spreads else starts_with_spread(examples)
+  claim succeeds == examples.all(e => e.is_valid() and (e.spread is not none) == expected)
+  claim if fails bad { is_first_bad(bad, examples.map(e => e.fault(expected))) }
   claim if succeeds { is_audit(result, examples.map(e => @judge(e))) }
 
-  check_number_examples(examples)
+  check_number_examples(examples, @has_spreads else starts_with_spread(examples))
   Audit.of(examples.map(example => @judge(example)))
 }
 
 fn RangePredictor.judge(self, example: NumberExample) -> Verdict {
   claim result.group == example.group
-  spec told = @range_for(example.prediction, example.group)
+  spec told = @range_for(example.prediction, example.group, example.spread)
   claim (result.landing == :covered) == (told.low <= example.outcome <= told.high)
   claim (result.landing == :below) == (example.outcome < told.low)
   claim result.landing != :not_in_set
@@ -153,7 +176,7 @@ fn RangePredictor.judge(self, example: NumberExample) -> Verdict {
     :lower_bound => (example.prediction - told.low).abs()
   })
 
-  range = @range_for(example.prediction, example.group)
+  range = @range_for(example.prediction, example.group, example.spread)
   size = match @cutoffs {
     :symmetric(_) | :separate_ends(_, _) => range.width()
     :upper_bound(_) => (range.high - example.prediction).abs()
@@ -167,30 +190,53 @@ fn Range.landing(self, outcome: F64) -> Landing {
   if @has(outcome) { :covered } else if outcome < @low { :below } else { :above }
 }
 
-fn RangePredictor.range_for(self, prediction: F64, group: Str) -> Range {
+fn RangePredictor.range_for(self, prediction: F64, group: Str, spread: F64?) -> Range {
   match @cutoffs {
-    :symmetric(both) => Side.both.range(prediction, both.for_group(group).score)
-    :upper_bound(upper) => Side.upper.range(prediction, upper.for_group(group).score)
-    :lower_bound(lower) => Side.lower.range(prediction, lower.for_group(group).score)
+    :symmetric(both) => Side.both.range(prediction, both.margin(group, spread))
+    :upper_bound(upper) => Side.upper.range(prediction, upper.margin(group, spread))
+    :lower_bound(lower) => Side.lower.range(prediction, lower.margin(group, spread))
     :separate_ends(lower, upper) => Range {
-      low: prediction - lower.for_group(group).score,
-      high: prediction + upper.for_group(group).score,
+      low: prediction - lower.margin(group, spread),
+      high: prediction + upper.margin(group, spread),
     }
   }
 }
 
-// What's wrong with an example. If both numbers are bad, it's the prediction's fault that's named.
-spec fn NumberExample.fault(self) -> Fault? {
-  suspect = if @prediction.is_finite() { @outcome } else { @prediction }
-  if suspect.is_finite() { none } else if suspect.is_nan() { :not_a_number } else { :infinite }
+fn Cutoffs.margin(self, group: Str, spread: F64?) -> F64 {
+  margin_for(@for_group(group).score, spread)
 }
 
-fn check_number_examples(examples: [NumberExample]) fails BadExample {
-  claim succeeds == examples.all(e => e.prediction.is_finite() and e.outcome.is_finite())
-  claim if fails bad { is_first_bad(bad, examples.map(e => e.fault())) }
+// Says whether an example's own numbers are good, whatever the other examples are like.
+internal spec fn NumberExample.is_valid(self) -> Bool {
+  @prediction.is_finite() and @outcome.is_finite() and is_usable(@spread)
+}
+
+// What's wrong with an example. The prediction is named first, then the outcome, then the spread.
+spec fn NumberExample.fault(self, needs_spread: Bool) -> Fault? {
+  suspect = if @prediction.is_finite() { @outcome } else { @prediction }
+  first_fault(suspect, @spread, (@spread is not none) == needs_spread)
+}
+
+// What's wrong with a number, or else with a spread. `is_matched` is false if the spread is there
+// and shouldn't be, or the other way around.
+spec fn first_fault(number: F64, spread: F64?, is_matched: Bool) -> Fault? {
+  if not number.is_finite() {
+    return if number.is_nan() { :not_a_number } else { :infinite }
+  }
+
+  if spread is some(size) and size.is_nan() { return :not_a_number }
+  if not is_usable(spread) { return :bad_spread }
+  if is_matched { none } else if spread is none { :missing_spread } else { :unexpected_spread }
+}
+
+fn check_number_examples(examples: [NumberExample], needs_spread: Bool) fails BadExample {
+  claim succeeds == examples.all(e => e.is_valid() and (e.spread is not none) == needs_spread)
+  claim if fails bad { is_first_bad(bad, examples.map(e => e.fault(needs_spread))) }
 
   for index, example in examples {
-    fault = number_fault(example.prediction) else number_fault(example.outcome)
+    fault = number_fault(example.prediction)
+      else number_fault(example.outcome)
+      else spread_fault(example.spread, needs_spread)
     if fault is some(found) { fail BadExample { index, fault: found } }
   }
 }

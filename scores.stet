@@ -3,7 +3,20 @@
 part of conformal
 
 fn NumberExample.scored(self, side: Side) -> Scored {
-  Scored { group: @group, score: @rounded_error(side) }
+  Scored { group: @group, score: @score(side) }
+}
+
+// Returns the error, divided by the spread if there is one. That division and the multiplication
+// that undoes it both round up, so the margin that comes back is never less than the error.
+fn NumberExample.score(self, side: Side) -> F64 {
+  claim identical(result, @score_on(side))
+  claim side.allows(@prediction, margin_for(result, @spread), @outcome)
+
+  error = @rounded_error(side)
+  spread = @spread else return error
+  score = divide_up(error, spread)
+  if side.range(@prediction, multiply_up(score, spread)).has(@outcome) { return score }
+  panic("a score, times its own spread, reaches its outcome")
 }
 
 // Returns how far the outcome was past the prediction on this side. For just one side, that's
@@ -73,4 +86,11 @@ internal spec fn NumberExample.error_on(self, side: Side) -> F64 {
   distance = @distance(side)
   is_enough = side.allows(@prediction, distance, @outcome)
   if is_enough { distance } else { distance.nextafter(F64.infinity()) }
+}
+
+// An example's score, in the words of the claims.
+internal spec fn NumberExample.score_on(self, side: Side) -> F64 {
+  claim if @is_valid() { not result.is_nan() }
+
+  if @spread is some(spread) { divide_up(@error_on(side), spread) } else { @error_on(side) }
 }

@@ -46,7 +46,7 @@ fn ShapeCutoffs.pick(
   grouping: Grouping,
   shape: Shape,
 ) -> ShapeCutoffs {
-  proved require every e in examples { e.fault() is none }
+  proved require every e in examples { e.is_valid() }
 
   match shape {
     :symmetric => :symmetric(pick_side(:both, examples, coverage, grouping, shape))
@@ -66,15 +66,17 @@ fn pick_side(
   grouping: Grouping,
   shape: Shape,
 ) -> Cutoffs {
-  proved require every e in examples { e.fault() is none }
+  proved require every e in examples { e.is_valid() }
   claim every group: Text {
     peers = examples.filter(e => grouping == :pooled or e.group == group)
-    is_shape_cutoff(result.for_group(group), peers.map(e => e.error_on(side)), coverage, shape)
+    is_shape_cutoff(result.for_group(group), peers.map(e => e.score_on(side)), coverage, shape)
   }
 
-  claim every e in examples { side.allows(e.prediction, e.error_on(side), e.outcome) }
+  claim every e in examples {
+    side.allows(e.prediction, margin_for(e.score_on(side), e.spread), e.outcome)
+  }
 
   scored = examples.map(example => example.scored(side))
-  proof scores_are_of_peers(examples, scored, grouping, e => e.group, e => e.error_on(side))
+  proof scores_are_of_peers(examples, scored, grouping, e => e.group, e => e.score_on(side))
   Cutoffs.pick(scored, coverage, grouping, shape)
 }

@@ -1,0 +1,167 @@
+import random
+
+fn with_spreads(rows: [(F64, F64, F64)], group: Str = "") -> List<NumberExample> {
+  rows.map(((prediction, outcome, spread)) => NumberExample { prediction, outcome, group, spread })
+}
+
+// Their scores are 1, 0.5, 2 and 1.5.
+fn houses() -> List<NumberExample> {
+  with_spreads([
+    (100.0, 110.0, 10.0),
+    (200.0, 190.0, 20.0),
+    (400.0, 480.0, 40.0),
+    (80.0, 68.0, 8.0),
+  ])
+}
+
+const no_spread = NumberExample { prediction: 1.0, outcome: 2.0 }
+
+test "a margin is the cutoff times the prediction's own spread" {
+  predictor = RangePredictor.calibrate(houses(), 0.6)
+  expect predictor.cutoff().score == 1.5
+  expect predictor.predict(1000.0, spread: 100.0) == Range { low: 850.0, high: 1150.0 }
+  expect predictor.predict(20.0, spread: 2.0) == Range { low: 17.0, high: 23.0 }
+  expect RangePredictor.calibrate(houses(), 0.8).predict(1000.0, spread: 100.0)
+    == Range { low: 800.0, high: 1200.0 }
+  expect RangePredictor.calibrate(houses(), 0.81).predict(1000.0, spread: 100.0).is_unbounded()
+}
+
+test "a one-sided bound takes a spread, even if its cutoff is negative" {
+  upper = RangePredictor.calibrate(houses(), 0.4, shape: :upper_bound)
+  expect "{upper.predict(1000.0, spread: 100.0)}" == "-Infinity to 950"
+
+  lower = RangePredictor.calibrate(houses(), 0.8, shape: :lower_bound)
+  expect "{lower.predict(1000.0, spread: 100.0)}" == "850 to Infinity"
+}
+
+test "groups, spreads and separate ends work together" {
+  examples = with_spreads([(10.0, 8.0, 2.0), (10.0, 14.0, 4.0), (10.0, 13.0, 1.0)], "city")
+    + with_spreads([(10.0, 90.0, 1.0)], "country")
+  grouped = RangePredictor.calibrate(examples, 0.5, :per_group, :separate_ends)
+  expect grouped.predict(100.0, "city", 10.0) == Range { low: 90.0, high: 130.0 }
+  expect grouped.predict(100.0, "country", 10.0).is_unbounded()
+
+  pooled = RangePredictor.calibrate(examples, 0.5, :pooled, :separate_ends)
+  expect pooled.predict(100.0, each("city", "country"), 10.0) == Range { low: 90.0, high: 900.0 }
+}
+
+test "an audit goes by each example's own spread" {
+  later = with_spreads([(100.0, 110.0, 10.0), (100.0, 110.0, 2.0), (100.0, 90.0, 4.0)])
+  expect RangePredictor.calibrate(houses(), 0.6).audit(later).overall
+    == Tally { example_count: 3, covered: 1, total_size: 48.0, below: 1, above: 1 }
+}
+
+test "a tie is covered where dividing and multiplying back would lose it" {
+  (outcome, shape) =
+    each((1.0, Shape.symmetric), (1.0, Shape.upper_bound), (-1.0, Shape.lower_bound))
+  predictor = RangePredictor.calibrate(with_spreads([(0.0, outcome, 49.0)]), 0.5, :pooled, shape)
+  range = predictor.predict(0.0, spread: 49.0)
+  expect range.has(outcome) and not range.has(outcome * 1.000000000001)
+}
+
+test "whole numbers whose scores are equal tie, whatever their predictions and spreads" {
+  for spread in 1..=60 {
+    predictor = RangePredictor.calibrate(with_spreads([(1000.0, 1003.0, 3.0 * F64(spread))]), 0.5)
+    for error in 1..=60 {
+      range = predictor.predict(0.0, spread: F64(error * spread))
+      expect range.has(F64(error)) and range.has(F64(-error))
+    }
+  }
+}
+
+// Three copies are enough for every shape at 50%.
+fn range_for_repeat(prediction: F64, outcome: F64, spread: F64?, shape: Shape) -> Range {
+  examples = List.filled(3, NumberExample { prediction, outcome, spread })
+  RangePredictor.calibrate(examples, 0.5, :pooled, shape).predict(prediction, "", spread)
+}
+
+test "a tie is covered at every scale of error and of spread" {
+  var rng = random.new(1)
+  shape = each(Shape.all)
+  for exponent in -1074..=1023 {
+    prediction = (2.0 * rng.float() - 1.0).ldexp(exponent)
+    outcome = (2.0 * rng.float() - 1.0).ldexp(exponent - rng.below(4))
+    for spread_exponent in [exponent, 0, rng.below(2098) - 1074] {
+      spread = (1.0 + rng.float()).ldexp(spread_exponent)
+      expect range_for_repeat(prediction, outcome, spread, shape).has(outcome)
+    }
+  }
+}
+
+test "a tie is covered where an error, a score or a margin overflows or underflows" {
+  extremes = [F64.max_value(), -F64.max_value(), F64.from_bits(1), -0.0, 1.0, -1e16]
+  shape = each(Shape.all)
+  for spread in [F64.from_bits(1), 1e-300, 0.3, 49.0, 1e300, F64.max_value()] {
+    for prediction in extremes {
+      for outcome in extremes {
+        expect range_for_repeat(prediction, outcome, spread, shape).has(outcome)
+      }
+    }
+  }
+}
+
+test "a spread of 1 gives the same range as none" (prediction: i16, outcome: i16, shape: Shape) {
+  expect range_for_repeat(F64(prediction) / 10.0, F64(outcome) / 10.0, 1.0, shape)
+    == range_for_repeat(F64(prediction) / 10.0, F64(outcome) / 10.0, none, shape)
+}
+
+test "a failure names the first bad example, and its spread's fault last" {
+  nan = F64.nan()
+  expect RangePredictor.calibrate(
+    with_spreads([(1.0, 2.0, 1.0), (1.0, 2.0, 0.0), (nan, 2.0, 1.0)]),
+    0.5,
+  ) fails BadExample { index: 1, fault: :bad_spread }
+
+  (row, fault) = each(
+    ((1.0, F64.infinity(), -1.0), Fault.infinite),
+    ((nan, 2.0, -1.0), Fault.not_a_number),
+    ((1.0, 2.0, nan), Fault.not_a_number),
+  )
+  expected = BadExample { index: 0, fault }
+  expect RangePredictor.calibrate(with_spreads([row]), 0.5) fails expected
+  expect RangePredictor.calibrate(houses(), 0.6).audit(with_spreads([row])) fails expected
+}
+
+test "a prediction's spread has to be positive and finite" {
+  predictor = RangePredictor.calibrate(houses(), 0.6)
+  spread = each(-1.0, 0.0, -0.0, F64.infinity(), -F64.infinity())
+  expect predictor.predict(1000.0, "", spread) fails :bad_spread
+  expect predictor.predict(F64.infinity(), "", spread) fails :infinite
+  expect predictor.predict(1000.0, "", F64.nan()) fails :not_a_number
+}
+
+test "held-out examples can't mix spreads with none, even in different groups" {
+  other = NumberExample { ..no_spread, group: "other" }
+  grouping = each(Grouping.all)
+  expect RangePredictor.calibrate(houses() + [other], 0.5, grouping) fails BadExample {
+    index: 4,
+    fault: :missing_spread,
+  }
+
+  expect RangePredictor.calibrate([other] + houses(), 0.5, grouping) fails BadExample {
+    index: 1,
+    fault: :unexpected_spread,
+  }
+}
+
+test "predictions and audits have to match the held-out examples, even if those were too few" {
+  coverage: Coverage = each(0.6, 0.99)
+  scaled = RangePredictor.calibrate(houses(), coverage)
+  expect scaled.predict(1000.0) fails :missing_spread
+  expect scaled.audit([no_spread]) fails BadExample { index: 0, fault: :missing_spread }
+
+  plain = RangePredictor.calibrate(List.filled(9, no_spread), coverage)
+  expect plain.predict(40.0, spread: 2.0) fails :unexpected_spread
+  expect plain.predict(40.0, spread: -2.0) fails :bad_spread
+  expect plain.audit(houses()) fails BadExample { index: 0, fault: :unexpected_spread }
+}
+
+test "with no held-out examples, a range is unbounded either way, but an audit can't mix" {
+  predictor = RangePredictor.calibrate([], 0.5)
+  expect predictor.predict(1.0).is_unbounded() and predictor.predict(1.0, "", 2.0).is_unbounded()
+  expect predictor.audit(houses()).overall.covered == 4
+  expect predictor.audit(houses() + [no_spread]) fails BadExample {
+    index: 4,
+    fault: :missing_spread,
+  }
+}
