@@ -99,12 +99,20 @@ fn Audit.of(verdicts: [Verdict]) -> Audit {
   Audit { overall: Tally.of(verdicts), groups }
 }
 
+// This makes just one pass, since a pass for each count slows a large audit by a tenth.
 fn Tally.of(verdicts: [Verdict]) -> Tally {
-  Tally {
-    example_count: verdicts.size,
-    covered: verdicts.count(verdict => verdict.landing == :covered),
-    total_size: verdicts.sum(verdict => verdict.size),
-    below: verdicts.count(verdict => verdict.landing == :below),
-    above: verdicts.count(verdict => verdict.landing == :above),
+  claim is_tally(result, verdicts)
+
+  var tally = Tally { example_count: 0, covered: 0, total_size: 0.0 }
+  for at, verdict in verdicts {
+    invariant is_tally(tally, verdicts[..at])
+
+    tally.example_count += 1
+    tally.covered += Int(verdict.landing == :covered)
+    tally.below += Int(verdict.landing == :below)
+    tally.above += Int(verdict.landing == :above)
+    tally.total_size += verdict.size
   }
+
+  tally
 }

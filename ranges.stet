@@ -190,7 +190,8 @@ fn Range.landing(self, outcome: F64) -> Landing {
   if @has(outcome) { :covered } else if outcome < @low { :below } else { :above }
 }
 
-fn RangePredictor.range_for(self, prediction: F64, group: Str, spread: F64?) -> Range {
+// This and `margin` are inline, since those two calls made a pooled prediction half again as slow.
+inline fn RangePredictor.range_for(self, prediction: F64, group: Str, spread: F64?) -> Range {
   match @cutoffs {
     :symmetric(both) => Side.both.range(prediction, both.margin(group, spread))
     :upper_bound(upper) => Side.upper.range(prediction, upper.margin(group, spread))
@@ -202,7 +203,7 @@ fn RangePredictor.range_for(self, prediction: F64, group: Str, spread: F64?) -> 
   }
 }
 
-fn Cutoffs.margin(self, group: Str, spread: F64?) -> F64 {
+inline fn Cutoffs.margin(self, group: Str, spread: F64?) -> F64 {
   margin_for(@for_group(group).score, spread)
 }
 
