@@ -25,3 +25,13 @@ test "a user can look into a cutoff, a range and a tally" {
   tally = predictor.audit(examples).overall
   expect tally.rate() == 0.25 and tally.mean_size() == 2.0
 }
+
+test "a user can ask what a shape needs, and read each end's cutoff" {
+  expect conformal.examples_needed(0.5, :separate_ends) == 3
+  expect conformal.rank(3, 0.5, :separate_ends) == 3
+
+  examples = [-1.0, 2.0, 3.0].map(outcome => NumberExample { prediction: 0.0, outcome })
+  predictor = RangePredictor.calibrate(examples, 0.5, shape: :separate_ends)
+  expect predictor.lower_cutoff() == Cutoff { score: 1.0, rank: 3, example_count: 3 }
+  expect predictor.upper_cutoff() == Cutoff { score: 3.0, rank: 3, example_count: 3 }
+}
