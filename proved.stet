@@ -2,10 +2,11 @@
 // This isn't a `pub module`, so the package's users can't import it.
 import ./conformal {
   Coverage, Grouping, LabelExample, LabelPredictor, NumberExample, Range, RangePredictor, Cutoff,
-  cutoff_of, is_cutoff,
+  Shape, Side, cutoff_of, is_cutoff, is_shape_cutoff, is_usable, margin_for,
 }
+import ./rounding { multiplying_up_keeps_order }
 
-part proofs/left_out
+part proofs/left_out, proofs/sides
 
 // The number of units in a coverage of 1. The laws don't take this from the code that they judge.
 const full_units = Coverage(1).units
@@ -17,31 +18,38 @@ pub fn higher_coverage_never_shrinks_a_range(
   grouping: Grouping,
   prediction: F64,
   group: Text,
+  shape: Shape = :symmetric,
+  spread: F64? = none,
 ) -> Bool {
   require lower <= higher
   claim if succeeds { result }
 
-  at_lower = RangePredictor.calibrate(examples, lower, grouping)
-  at_higher = RangePredictor.calibrate(examples, higher, grouping)
-  prove at_lower.cutoff(group).score <= at_higher.cutoff(group).score
-  proof rounding_keeps_order(
-    prediction,
-    at_lower.cutoff(group).score,
-    at_higher.cutoff(group).score,
-  )
+  at_lower = RangePredictor.calibrate(examples, lower, grouping, shape)
+  at_higher = RangePredictor.calibrate(examples, higher, grouping, shape)
+  narrow = at_lower.predict(prediction, group, spread)
+  wide = at_higher.predict(prediction, group, spread)
+  prove every side: Side {
+    if shape.has(side) {
+      at_lower.cutoff_on(side, group).score <= at_higher.cutoff_on(side, group).score
+    }
+  } by {
+    cutoff_rises(
+      at_lower.cutoff_on(side, group),
+      at_higher.cutoff_on(side, group),
+      scores_on(side, examples, grouping, group),
+      lower,
+      higher,
+      shape,
+    )
+  }
 
-  narrow = at_lower.predict(prediction, group)
-  wide = at_higher.predict(prediction, group)
+  proof higher_cutoffs_widen(at_lower, at_higher, prediction, group, spread)
   wide.low <= narrow.low and narrow.high <= wide.high
 }
 
-spec fn widens(prediction: F64, small: F64, large: F64) -> Bool {
-  not (small <= large)
-    or (prediction - large <= prediction - small and prediction + small <= prediction + large)
-}
-
-proof fn rounding_keeps_order(prediction: F64, small: F64, large: F64) {
-  claim if prediction.is_finite() { widens(prediction, small, large) }
+// The scores that decide a group's cutoff on one side.
+spec fn scores_on(side: Side, examples: [NumberExample], grouping: Grouping, group: Text) -> [F64] {
+  examples.filter(e => grouping == :pooled or e.group == group).map(e => e.score_on(side))
 }
 
 pub fn higher_coverage_never_removes_a_label(
@@ -65,8 +73,8 @@ pub fn higher_coverage_never_removes_a_label(
 }
 
 // With n examples, even the largest score only promises a coverage of n / (n + 1).
-spec fn are_too_few(count: Int, coverage: Coverage) -> Bool {
-  count * full_units < (count + 1) * coverage.units
+spec fn are_too_few(count: Int, coverage: Coverage, shape: Shape) -> Bool {
+  not reaches(count, count, coverage, shape)
 }
 
 pub fn too_few_examples_give_an_unbounded_range(
@@ -75,14 +83,22 @@ pub fn too_few_examples_give_an_unbounded_range(
   grouping: Grouping,
   prediction: F64,
   group: Text,
+  shape: Shape = :symmetric,
+  spread: F64? = none,
 ) -> Range {
   spec count = examples.count(e => grouping == :pooled or e.group == group)
-  claim if succeeds and are_too_few(count, coverage) {
+  claim if succeeds and are_too_few(count, coverage, shape) {
     result.low == -F64.infinity() and result.high == F64.infinity()
   }
 
-  predictor = RangePredictor.calibrate(examples, coverage, grouping)
-  predictor.predict(prediction, group)
+  predictor = RangePredictor.calibrate(examples, coverage, grouping, shape)
+  prove every side: Side {
+    if shape.has(side) and are_too_few(count, coverage, shape) {
+      predictor.cutoff_on(side, group).score == F64.infinity()
+    }
+  }
+
+  predictor.predict(prediction, group, spread)
 }
 
 pub fn too_few_examples_give_every_label(
@@ -93,16 +109,21 @@ pub fn too_few_examples_give_every_label(
   group: Text,
 ) -> List<Int> {
   spec count = examples.count(e => grouping == :pooled or e.group == group)
-  claim if succeeds and are_too_few(count, coverage) {
+  claim if succeeds and are_too_few(count, coverage, :symmetric) {
     every label in 0..weights.size { result.has(label) }
   }
 
   LabelPredictor.calibrate(examples, coverage, grouping).predict(weights, group)
 }
 
-// Says whether `part` of `count` examples and one new one is at least the coverage.
-spec fn reaches(part: Int, count: Int, coverage: Coverage) -> Bool {
-  part * full_units >= (count + 1) * coverage.units
+// Says whether `part` of `count` examples and one new one is at least the coverage. One of two
+// separate ends may only leave out half as many.
+spec fn reaches(part: Int, count: Int, coverage: Coverage, shape: Shape) -> Bool {
+  if shape == :separate_ends {
+    2 * part * full_units >= (count + 1) * (full_units + coverage.units)
+  } else {
+    part * full_units >= (count + 1) * coverage.units
+  }
 }
 
 // Take a test that only gets easier as the score rises. The cutoff fails it just when enough of the
@@ -111,9 +132,10 @@ proof fn cutoff_decides(
   cutoff: Cutoff,
   scores: [F64],
   coverage: Coverage,
+  shape: Shape,
   passes: fn(F64) -> Bool,
 ) {
-  require is_cutoff(cutoff, scores, coverage), passes(F64.infinity())
+  require is_shape_cutoff(cutoff, scores, coverage, shape), passes(F64.infinity())
   require every s in scores {
     if passes(cutoff.score) {
       passes(s) or s < cutoff.score
@@ -122,7 +144,8 @@ proof fn cutoff_decides(
     }
   }
 
-  claim passes(cutoff.score) != reaches(scores.count(s => not passes(s)), scores.size, coverage)
+  claim passes(cutoff.score)
+    != reaches(scores.count(s => not passes(s)), scores.size, coverage, shape)
 }
 
 // This is why the coverage holds. If a new example is drawn like the others, it's as likely to take
@@ -134,26 +157,54 @@ pub fn only_an_outlier_misses_its_range(
   prediction: F64,
   outcome: F64,
   group: Text,
+  shape: Shape = :symmetric,
+  spread: F64? = none,
 ) -> Bool {
   require outcome.is_finite()
-  spec errors = examples.filter(e => grouping == :pooled or e.group == group).map(e => e.error())
-  spec smaller = errors.count(error => not (prediction - error <= outcome <= prediction + error))
-  claim if succeeds { result != reaches(smaller, errors.size, coverage) }
-
-  predictor = RangePredictor.calibrate(examples, coverage, grouping)
-  range = predictor.predict(prediction, group)
-  spec cutoff = predictor.cutoff(group)
-  prove every e in examples { e.error() >= 0.0 }
-  prove every error in errors { not error.is_nan() }
-  prove every error in errors {
-    widens(prediction, error, cutoff.score) and widens(prediction, cutoff.score, error)
-  } by {
-    rounding_keeps_order(prediction, error, cutoff.score)
-    rounding_keeps_order(prediction, cutoff.score, error)
+  spec new = NumberExample { prediction, outcome, group, spread }
+  claim if succeeds {
+    result != any side: Side {
+      shape.has(side)
+        and is_out_of_reach(new, scores_on(side, examples, grouping, group), side, coverage, shape)
+    }
   }
 
-  proof cutoff_decides(cutoff, errors, coverage, e => prediction - e <= outcome <= prediction + e)
+  predictor = RangePredictor.calibrate(examples, coverage, grouping, shape)
+  range = predictor.predict(prediction, group, spread)
+  prove every side: Side {
+    if shape.has(side) {
+      is_within(new, side, predictor.cutoff_on(side, group).score)
+        != is_out_of_reach(new, scores_on(side, examples, grouping, group), side, coverage, shape)
+    }
+  } by {
+    side_decides(
+      new,
+      side,
+      predictor.cutoff_on(side, group),
+      scores_on(side, examples, grouping, group),
+      coverage,
+      shape,
+    )
+  }
+
+  proof sides_make_the_range(predictor, new)
   range.has(outcome)
+}
+
+// Says whether this score, at the example's own spread, would reach its outcome on one side.
+spec fn is_within(new: NumberExample, side: Side, score: F64) -> Bool {
+  side.allows(new.prediction, margin_for(score, new.spread), new.outcome)
+}
+
+// Says whether so many of the scores wouldn't that the coverage is reached without this example.
+spec fn is_out_of_reach(
+  new: NumberExample,
+  scores: [F64],
+  side: Side,
+  coverage: Coverage,
+  shape: Shape,
+) -> Bool {
+  reaches(scores.count(score => not is_within(new, side, score)), scores.size, coverage, shape)
 }
 
 pub fn only_an_outlier_misses_its_set(
@@ -168,35 +219,66 @@ pub fn only_an_outlier_misses_its_set(
   spec scores =
     examples.filter(e => grouping == :pooled or e.group == group).map(e => -e.true_weight())
   spec smaller = scores.count(score => not (-weights[label] <= score))
-  claim if succeeds { result != reaches(smaller, scores.size, coverage) }
+  claim if succeeds {
+    result != reaches(smaller, scores.size, coverage, :symmetric)
+  }
 
   predictor = LabelPredictor.calibrate(examples, coverage, grouping)
   labels = predictor.predict(weights, group)
   prove every score in scores { not score.is_nan() }
-  proof cutoff_decides(predictor.cutoff(group), scores, coverage, score => -weights[label] <= score)
+  proof cutoff_decides(
+    predictor.cutoff(group),
+    scores,
+    coverage,
+    :symmetric,
+    score => -weights[label] <= score,
+  )
   labels.has(label)
 }
 
 // A range is of no use if it's wider than it has to be. Take any margin that's narrower than the
 // cutoff: too few outcomes were closer than that to their predictions. This goes by plain
-// distances, so it doesn't depend on how an error is rounded.
+// distances, so it doesn't depend on how an error is rounded. It's for examples with no spreads.
 pub fn no_narrower_margin_would_do(
   examples: [NumberExample],
   coverage: Coverage,
   grouping: Grouping,
   margin: F64,
   group: Text,
-) -> Cutoff {
+  shape: Shape = :symmetric,
+) -> RangePredictor {
+  require examples.all(e => e.spread is none)
   spec peers = examples.filter(e => grouping == :pooled or e.group == group)
-  spec closer = peers.count(e => (e.outcome - e.prediction).abs() < margin)
-  claim if succeeds and margin < result.score { not reaches(closer, peers.size, coverage) }
+  claim if succeeds {
+    every side: Side {
+      if shape.has(side) and margin < result.cutoff_on(side, group).score {
+        not reaches(peers.count(e => e.distance(side) < margin), peers.size, coverage, shape)
+      }
+    }
+  }
 
-  RangePredictor.calibrate(examples, coverage, grouping).cutoff(group)
+  predictor = RangePredictor.calibrate(examples, coverage, grouping, shape)
+  prove every side: Side {
+    if shape.has(side) and margin < predictor.cutoff_on(side, group).score {
+      not reaches(peers.count(e => e.distance(side) < margin), peers.size, coverage, shape)
+    }
+  } by {
+    too_few_are_closer(peers, side, predictor.cutoff_on(side, group), margin, coverage, shape)
+  }
+
+  predictor
 }
 
 // The same scores have only one cutoff.
-proof fn cutoff_is_unique(first: Cutoff, second: Cutoff, scores: [F64], coverage: Coverage) {
-  require is_cutoff(first, scores, coverage), is_cutoff(second, scores, coverage)
+proof fn cutoff_is_unique(
+  first: Cutoff,
+  second: Cutoff,
+  scores: [F64],
+  coverage: Coverage,
+  shape: Shape,
+) {
+  require is_shape_cutoff(first, scores, coverage, shape),
+    is_shape_cutoff(second, scores, coverage, shape)
   claim first.score == second.score
 
   prove first.rank == second.rank
@@ -209,20 +291,36 @@ pub fn other_groups_never_change_a_range(
   coverage: Coverage,
   prediction: F64,
   group: Text,
+  shape: Shape = :symmetric,
+  spread: F64? = none,
 ) -> Bool {
   spec own = before.filter(e => e.group == group)
   spec is_unchanged = identical(own, after.filter(e => e.group == group))
   claim if succeeds and is_unchanged { result }
 
-  first = RangePredictor.calibrate(before, coverage, :per_group)
-  second = RangePredictor.calibrate(after, coverage, :per_group)
-  prove if is_unchanged { first.cutoff(group).score == second.cutoff(group).score } by {
-    cutoff_is_unique(first.cutoff(group), second.cutoff(group), own.map(e => e.error()), coverage)
+  first = RangePredictor.calibrate(before, coverage, :per_group, shape)
+  second = RangePredictor.calibrate(after, coverage, :per_group, shape)
+  is_same = first.predict(prediction, group, spread) == second.predict(prediction, group, spread)
+  prove every side: Side {
+    if is_unchanged and shape.has(side) {
+      first.cutoff_on(side, group).score == second.cutoff_on(side, group).score
+    }
+  } by {
+    cutoff_is_unique(
+      first.cutoff_on(side, group),
+      second.cutoff_on(side, group),
+      own.map(e => e.score_on(side)),
+      coverage,
+      shape,
+    )
   }
 
-  proof rounding_keeps_order(prediction, first.cutoff(group).score, second.cutoff(group).score)
-  proof rounding_keeps_order(prediction, second.cutoff(group).score, first.cutoff(group).score)
-  first.predict(prediction, group) == second.predict(prediction, group)
+  prove if is_unchanged { is_same } by {
+    higher_cutoffs_widen(first, second, prediction, group, spread)
+    higher_cutoffs_widen(second, first, prediction, group, spread)
+  }
+
+  is_same
 }
 
 pub fn other_groups_never_change_a_set(
@@ -241,7 +339,7 @@ pub fn other_groups_never_change_a_set(
   second = LabelPredictor.calibrate(after, coverage, :per_group)
   spec scores = own.map(e => -e.true_weight())
   prove if is_unchanged { first.cutoff(group).score == second.cutoff(group).score } by {
-    cutoff_is_unique(first.cutoff(group), second.cutoff(group), scores, coverage)
+    cutoff_is_unique(first.cutoff(group), second.cutoff(group), scores, coverage, :symmetric)
   }
 
   first.predict(weights, group).has(label) == second.predict(weights, group).has(label)
@@ -263,14 +361,14 @@ pub fn enough_left_out_labels_are_covered(
   _ = LabelPredictor.calibrate(examples, coverage, grouping)  // This refuses any bad example.
   spec scores = peers.map(e => -e.true_weight())
   prove every score in scores { not score.is_nan() }
-  proof enough_are_not_outliers(scores, coverage)
+  proof enough_are_not_outliers(scores, coverage, :symmetric)
 
   var covered = 0
   for at, new in examples {
     invariant covered <= examples[..at].count(e => grouping == :pooled or e.group == group)
     invariant covered >= examples[..at].count(
       e => (grouping == :pooled or e.group == group)
-        and not is_outlier(-e.true_weight(), scores, coverage)
+        and not is_outlier(-e.true_weight(), scores, coverage, :symmetric)
     )
 
     if grouping == :per_group and new.group != group { continue }
@@ -282,6 +380,7 @@ pub fn enough_left_out_labels_are_covered(
       e => -e.true_weight(),
       predictor.cutoff(group),
       coverage,
+      :symmetric,
     )
     if predictor.predict(new.weights, group).has(new.label) { covered += 1 }
   }
@@ -289,45 +388,126 @@ pub fn enough_left_out_labels_are_covered(
   covered
 }
 
-// The same promise for ranges.
+// The same promise for ranges, in every shape and with any spreads.
 pub fn enough_left_out_outcomes_are_covered(
   examples: [NumberExample],
   coverage: Coverage,
   grouping: Grouping,
   group: Text,
+  shape: Shape = :symmetric,
 ) -> Int {
   spec peers = examples.filter(e => grouping == :pooled or e.group == group)
   claim if succeeds { result * full_units >= peers.size * coverage.units }
   claim if succeeds { result <= peers.size }
 
-  _ = RangePredictor.calibrate(examples, coverage, grouping)  // This refuses any bad example.
-  spec errors = peers.map(e => e.error())
-  prove every e in examples { e.error() >= 0.0 }
-  prove every error in errors { not error.is_nan() }
-  proof enough_are_not_outliers(errors, coverage)
+  (count, below, above) = few_left_out_outcomes_miss(examples, coverage, grouping, group, shape)
+  count - below - above
+}
 
-  var covered = 0
-  for at, new in examples {
-    invariant covered <= examples[..at].count(e => grouping == :pooled or e.group == group)
-    invariant covered >= examples[..at].count(
-      e => (grouping == :pooled or e.group == group) and not is_outlier(e.error(), errors, coverage)
-    )
-
-    if grouping == :per_group and new.group != group { continue }
-    predictor = RangePredictor.calibrate(examples[..at] + examples[at + 1..], coverage, grouping)
-    proof is_within_cutoff_of_others(
-      examples,
-      at,
-      e => grouping == :pooled or e.group == group,
-      e => e.error(),
-      predictor.cutoff(group),
-      coverage,
-    )
-    proof rounding_keeps_order(new.prediction, new.error(), predictor.cutoff(group).score)
-    if predictor.predict(new.prediction, group).has(new.outcome) { covered += 1 }
+// Returns how many of a group's examples were left out, and how many of those fell below and above
+// their ranges. With separate ends, neither side takes more than half of the misses allowed.
+pub fn few_left_out_outcomes_miss(
+  examples: [NumberExample],
+  coverage: Coverage,
+  grouping: Grouping,
+  group: Text,
+  shape: Shape,
+) -> (Size, Size, Size) {
+  spec peers = examples.filter(e => grouping == :pooled or e.group == group)
+  spec allowed = peers.size * (full_units - coverage.units)
+  claim if succeeds {
+    result.0 == peers.size and (result.1 + result.2) * full_units <= allowed
   }
 
-  covered
+  claim if succeeds and shape == :separate_ends {
+    2 * result.1 * full_units <= allowed and 2 * result.2 * full_units <= allowed
+  }
+
+  // This refuses any bad example.
+  _ = RangePredictor.calibrate(examples, coverage, grouping, shape)
+  proof few_are_outliers(examples, :lower, coverage, grouping, group, shape)
+  proof few_are_outliers(examples, :upper, coverage, grouping, group, shape)
+  proof few_are_outliers(examples, :both, coverage, grouping, group, shape)
+
+  var count = 0, below = 0, above = 0
+  for at, new in examples {
+    invariant count == examples[..at].count(e => grouping == :pooled or e.group == group)
+    invariant 0 <= below <= at and 0 <= above <= at
+    invariant if shape == :symmetric {
+      below + above
+        <= outliers_among(examples[..at], examples, :both, coverage, grouping, group, shape)
+    } else {
+      below <= outliers_among(examples[..at], examples, :lower, coverage, grouping, group, shape)
+        and above
+          <= outliers_among(examples[..at], examples, :upper, coverage, grouping, group, shape)
+    }
+
+    invariant (shape != :upper_bound or below == 0) and (shape != :lower_bound or above == 0)
+
+    if grouping == :per_group and new.group != group { continue }
+    count += 1
+    (is_below, is_above) = left_out_miss(examples, at, coverage, grouping, group, shape)
+    if is_below { below += 1 }
+    if is_above { above += 1 }
+  }
+
+  (count, below, above)
+}
+
+// Leaves one example out, and returns whether it fell below its range, and whether above.
+fn left_out_miss(
+  examples: [NumberExample],
+  at: Int,
+  coverage: Coverage,
+  grouping: Grouping,
+  group: Text,
+  shape: Shape,
+) -> (Bool, Bool) {
+  proved require 0 <= at < examples.size, grouping == :pooled or examples[at].group == group
+  spec e = examples[at]
+  claim if succeeds and shape == :symmetric {
+    not (result.0 and result.1)
+      and if result.0 or result.1 {
+        is_outlier_on(:both, e, examples, coverage, grouping, group, shape)
+      } else {
+        true
+      }
+  }
+
+  claim if succeeds and shape != :symmetric and result.0 {
+    shape.has(:lower) and is_outlier_on(:lower, e, examples, coverage, grouping, group, shape)
+  }
+
+  claim if succeeds and shape != :symmetric and result.1 {
+    shape.has(:upper) and is_outlier_on(:upper, e, examples, coverage, grouping, group, shape)
+  }
+
+  new = examples[at]
+  _ = RangePredictor.calibrate([new], coverage, grouping, shape)  // This checks its score.
+  predictor =
+    RangePredictor.calibrate(examples[..at] + examples[at + 1..], coverage, grouping, shape)
+  range = predictor.predict(new.prediction, group, new.spread)
+  prove every side: Side {
+    if shape.has(side) {
+      is_within(new, side, predictor.cutoff_on(side, group).score)
+        or is_outlier_on(side, new, examples, coverage, grouping, group, shape)
+    }
+  } by {
+    is_within_cutoff_of_others(
+      examples,
+      at,
+      x => grouping == :pooled or x.group == group,
+      x => x.score_on(side),
+      predictor.cutoff_on(side, group),
+      coverage,
+      shape,
+    )
+    higher_score_reaches(new, side, new.score_on(side), predictor.cutoff_on(side, group).score)
+  }
+
+  proof sides_make_the_range(predictor, NumberExample { ..new, group })
+  is_below = not (range.low <= new.outcome)
+  (is_below, not is_below and not (new.outcome <= range.high))
 }
 
 // Says whether a number is accepted, but too large for the prover to follow its rounding.
@@ -342,12 +522,15 @@ pub fn ranges_never_panic(
   later: [NumberExample],
   prediction: F64,
   group: Text,
+  shape: Shape = :symmetric,
+  spread: F64? = none,
 ) {
   require not examples.any(e => is_huge(e.prediction) or is_huge(e.outcome))
+  require examples.all(e => e.spread is none)
   claim never panics
 
-  predictor = RangePredictor.calibrate(examples, coverage, grouping)
-  _ = predictor.predict(prediction, group)
+  predictor = RangePredictor.calibrate(examples, coverage, grouping, shape)
+  _ = predictor.predict(prediction, group, spread)
   _ = predictor.audit(later)
 }
 

@@ -32,7 +32,49 @@ test "a label is left out once enough true labels had more weight" {
 
 test "a cutoff is no wider than the distance at its rank" {
   examples = [1.0, -2.0, 3.0].map(outcome => NumberExample { prediction: 0.0, outcome })
-  expect no_narrower_margin_would_do(examples, 0.5, :pooled, 1.9, "").score == 2.0
+  expect no_narrower_margin_would_do(examples, 0.5, :pooled, 1.9, "").cutoff().score == 2.0
+}
+
+// Their scores are -1, 1 and 3 for an upper end.
+fn scaled_examples(group: Str) -> List<NumberExample> {
+  [(-2.0, 2.0), (4.0, 4.0), (3.0, 1.0)].map(((outcome, spread)) => NumberExample {
+    prediction: 0.0,
+    outcome,
+    group,
+    spread,
+  })
+}
+
+test "the laws of a range hold in every shape, with spreads" {
+  shape = each(Shape.all)
+  own = scaled_examples("a")
+  all = own + scaled_examples("b")
+  expect higher_coverage_never_shrinks_a_range(
+    all,
+    0.1,
+    each(0.5, 1),
+    :pooled,
+    1e308,
+    "",
+    shape,
+    1e308,
+  )
+  expect too_few_examples_give_an_unbounded_range(own, 0.76, :pooled, 1.0, "", shape, 0.1)
+    .is_unbounded()
+  expect other_groups_never_change_a_range(own, all, 0.5, 3.0, "a", shape, 0.1)
+  expect not other_groups_never_change_a_range(own, all, 0.5, 3.0, "b", shape, 0.1)
+  expect only_an_outlier_misses_its_range(own, 0.5, :pooled, 0.0, 31.0, "", shape, 10.0)
+    == (shape == :lower_bound)
+}
+
+test "with no ties, each shape misses just as many left-out outcomes as it may" {
+  examples =
+    List.filled_by(10, i => NumberExample { prediction: 0.0, outcome: F64(i), spread: 49.0 })
+  expect few_left_out_outcomes_miss(examples, 0.6, :pooled, "", :symmetric) == (10, 0, 4)
+  expect few_left_out_outcomes_miss(examples, 0.6, :pooled, "", :upper_bound) == (10, 0, 4)
+  expect few_left_out_outcomes_miss(examples, 0.6, :pooled, "", :lower_bound) == (10, 4, 0)
+  expect few_left_out_outcomes_miss(examples, 0.6, :pooled, "", :separate_ends) == (10, 2, 2)
+  expect enough_left_out_outcomes_are_covered(examples, 0.6, :pooled, "", each(Shape.all)) == 6
 }
 
 test "another group's examples only change that group's answers" {

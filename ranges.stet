@@ -191,7 +191,12 @@ fn Range.landing(self, outcome: F64) -> Landing {
 }
 
 // This and `margin` are inline, since those two calls made a pooled prediction half again as slow.
-inline fn RangePredictor.range_for(self, prediction: F64, group: Str, spread: F64?) -> Range {
+internal inline fn RangePredictor.range_for(
+  self,
+  prediction: F64,
+  group: Str,
+  spread: F64?,
+) -> Range {
   match @cutoffs {
     :symmetric(both) => Side.both.range(prediction, both.margin(group, spread))
     :upper_bound(upper) => Side.upper.range(prediction, upper.margin(group, spread))

@@ -22,7 +22,15 @@ pub fn multiply_up(number: F64, factor: F64) -> F64 {
 
   product = number * factor
 
-  // This is the largest number whose exact product is at most `product`.
-  limit = -divide_up(-product, factor)
+  // This is the largest number whose exact product is at most `product`. Going by that, and not by
+  // the sign of a difference, lets the prover see that a larger number never gives less.
+  limit = -divide_up(0.0 - product, factor)
   if number > limit { product.nextafter(F64.infinity()) } else { product }
+}
+
+pub proof fn multiplying_up_keeps_order(small: F64, large: F64, factor: F64) {
+  require small <= large, factor.is_finite(), factor > 0.0
+  claim multiply_up(small, factor) <= multiply_up(large, factor)
+
+  prove small * factor <= large * factor
 }

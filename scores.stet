@@ -54,14 +54,29 @@ proof fn rounding_up_is_enough(example: NumberExample, side: Side) {
 
   if is_moderate {
     prove -3e59 <= example.distance(side) <= 3e59
-    larger_margin_reaches(example.prediction, example.outcome, margin)
+    prove -4e59 <= margin <= 4e59 and example.distance(side) < margin
+    if side != :upper {
+      larger_margin_reaches_down(example.prediction, example.outcome, margin)
+    }
+
+    if side != :lower {
+      larger_margin_reaches_up(example.prediction, example.outcome, margin)
+    }
   }
 }
 
-proof fn larger_margin_reaches(prediction: F64, outcome: F64, margin: F64) {
+proof fn larger_margin_reaches_down(prediction: F64, outcome: F64, margin: F64) {
   require prediction.abs() <= 1e59, outcome.abs() <= 1e59, margin.abs() <= 4e59
-  claim if outcome - prediction < margin { outcome <= prediction + margin }
-  claim if prediction - outcome < margin { prediction - margin <= outcome }
+  require prediction - outcome < margin or (outcome - prediction).abs() < margin
+  claim prediction - margin <= outcome
+
+  if not (prediction - outcome < margin) { prove -margin < outcome - prediction }
+}
+
+proof fn larger_margin_reaches_up(prediction: F64, outcome: F64, margin: F64) {
+  require prediction.abs() <= 1e59, outcome.abs() <= 1e59, margin.abs() <= 4e59
+  require outcome - prediction < margin
+  claim outcome <= prediction + margin
 }
 
 // The error before it's rounded up, in the words of the claims. It has a sign unless it's for both.

@@ -3,8 +3,8 @@
 part of proved
 
 // Says whether so many of `scores` are below this one that the coverage is reached without it.
-spec fn is_outlier(score: F64, scores: [F64], coverage: Coverage) -> Bool {
-  reaches(scores.count(s => s < score), scores.size - 1, coverage)
+spec fn is_outlier(score: F64, scores: [F64], coverage: Coverage, shape: Shape) -> Bool {
+  reaches(scores.count(s => s < score), scores.size - 1, coverage, shape)
 }
 
 spec fn lowest(scores: [F64]) -> F64 {
@@ -19,15 +19,20 @@ spec fn lowest(scores: [F64]) -> F64 {
 }
 
 // The scores below the lowest outlier aren't outliers, and they're enough by themselves.
-proof fn enough_are_not_outliers(scores: [F64], coverage: Coverage) {
+proof fn enough_are_not_outliers(scores: [F64], coverage: Coverage, shape: Shape) {
   require every s in scores { not s.is_nan() }
-  claim reaches(scores.count(s => not is_outlier(s, scores, coverage)), scores.size - 1, coverage)
+  claim reaches(
+    scores.count(s => not is_outlier(s, scores, coverage, shape)),
+    scores.size - 1,
+    coverage,
+    shape,
+  )
 
-  outliers = scores.filter(s => is_outlier(s, scores, coverage))
+  outliers = scores.filter(s => is_outlier(s, scores, coverage, shape))
   if outliers.size > 0 {
     first = lowest(outliers)
     prove every s in scores {
-      if s < first { not is_outlier(s, scores, coverage) }
+      if s < first { not is_outlier(s, scores, coverage, shape) }
     }
   }
 }
@@ -40,6 +45,7 @@ proof fn is_within_cutoff_of_others<T: Exact>(
   score_of: fn(T) -> F64,
   cutoff: Cutoff,
   coverage: Coverage,
+  shape: Shape,
 ) {
   require 0 <= at < examples.size, is_peer(examples[at]), not score_of(examples[at]).is_nan()
 
@@ -47,9 +53,9 @@ proof fn is_within_cutoff_of_others<T: Exact>(
   spec scores = examples.filter(is_peer).map(score_of)
   spec score = score_of(examples[at])
 
-  require is_cutoff(cutoff, others, coverage)
+  require is_shape_cutoff(cutoff, others, coverage, shape)
 
-  claim score <= cutoff.score or is_outlier(score, scores, coverage)
+  claim score <= cutoff.score or is_outlier(score, scores, coverage, shape)
 
   prove others.size == scores.size - 1
   prove others.count(s => s < score) == scores.count(s => s < score)
