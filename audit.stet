@@ -69,6 +69,7 @@ spec fn is_tally(tally: Tally, verdicts: [Verdict]) -> Bool {
     and tally.covered == verdicts.count(v => v.landing == :covered)
     and tally.below == verdicts.count(v => v.landing == :below)
     and tally.above == verdicts.count(v => v.landing == :above)
+    and tally.covered + tally.below + tally.above == verdicts.count(v => v.landing != :not_in_set)
     and identical(tally.total_size, verdicts.sum(v => v.size))
 }
 

@@ -1,8 +1,8 @@
 // Laws that span several calls. Each is a claim on a function that makes the calls as a user would.
 // This isn't a `pub module`, so the package's users can't import it.
 import ./conformal {
-  Coverage, Grouping, LabelExample, LabelPredictor, NumberExample, Range, RangePredictor, Cutoff,
-  Shape, Side, cutoff_of, is_cutoff, is_shape_cutoff, is_usable, margin_for,
+  Audit, Tally, Coverage, Grouping, LabelExample, LabelPredictor, NumberExample, Range,
+  RangePredictor, Cutoff, Shape, Side, cutoff_of, is_cutoff, is_shape_cutoff, is_usable, margin_for,
 }
 import ./rounding { multiplying_up_keeps_order }
 
@@ -510,11 +510,56 @@ fn left_out_miss(
   (is_below, not is_below and not (new.outcome <= range.high))
 }
 
+// No outcome is lost between the three counts, overall or in a group.
+pub fn audited_outcomes_add_up(predictor: RangePredictor, later: [NumberExample]) -> Audit {
+  claim if succeeds {
+    adds_up(result.overall) and every _, tally in result.groups { adds_up(tally) }
+  }
+
+  predictor.audit(later)
+}
+
+spec fn adds_up(tally: Tally) -> Bool {
+  tally.covered + tally.below + tally.above == tally.example_count
+}
+
+// A range that was scaled by a spread on one call and not on the other would be in the wrong units.
+pub fn a_forgotten_spread_never_gets_a_range(
+  examples: [NumberExample],
+  coverage: Coverage,
+  grouping: Grouping,
+  prediction: F64,
+  group: Text,
+  shape: Shape,
+  spread: F64?,
+) -> Range {
+  claim if succeeds {
+    every e in examples { (e.spread is none) == (spread is none) }
+  }
+
+  RangePredictor.calibrate(examples, coverage, grouping, shape).predict(prediction, group, spread)
+}
+
+pub fn a_forgotten_spread_never_gets_an_audit(
+  examples: [NumberExample],
+  coverage: Coverage,
+  grouping: Grouping,
+  shape: Shape,
+  later: [NumberExample],
+) -> Audit {
+  spec all = examples + later
+  claim if succeeds {
+    all.all(e => e.spread is none) or all.all(e => e.spread is not none)
+  }
+
+  RangePredictor.calibrate(examples, coverage, grouping, shape).audit(later)
+}
+
 // Says whether a number is accepted, but too large for the prover to follow its rounding.
 fn is_huge(number: F64) -> Bool { number.is_finite() and number.abs() > 1e59 }
 
 // The laws above only speak of calls that return, so a new `require` or `panic` would leave them
-// true. These three say that each call gives an answer or a failure.
+// true. These say that each call gives an answer or a failure.
 pub fn ranges_never_panic(
   examples: [NumberExample],
   coverage: Coverage,
@@ -530,6 +575,20 @@ pub fn ranges_never_panic(
   claim never panics
 
   predictor = RangePredictor.calibrate(examples, coverage, grouping, shape)
+  _ = predictor.predict(prediction, group, spread)
+  _ = predictor.audit(later)
+}
+
+// Only calibration checks its own rounding, so this holds for any numbers and any spreads.
+pub fn a_range_predictor_never_panics(
+  predictor: RangePredictor,
+  later: [NumberExample],
+  prediction: F64,
+  group: Text,
+  spread: F64?,
+) {
+  claim never panics
+
   _ = predictor.predict(prediction, group, spread)
   _ = predictor.audit(later)
 }

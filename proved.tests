@@ -111,6 +111,35 @@ test "just enough left-out outcomes are covered, and a tie that rounds isn't los
   expect enough_left_out_outcomes_are_covered(city + country, 0.75, :pooled, "") == 6
 }
 
+test "an audit's counts add up, and a forgotten spread gets no answer" {
+  shape = each(Shape.all)
+  scaled = scaled_examples("")
+  plain = [NumberExample { prediction: 0.0, outcome: 1.0 }]
+  predictor = RangePredictor.calibrate(scaled, 0.1, :pooled, shape)
+  expect audited_outcomes_add_up(predictor, scaled).overall.example_count == 3
+  a_range_predictor_never_panics(predictor, scaled, F64.max_value(), "", F64.max_value())
+
+  expect a_forgotten_spread_never_gets_a_range(scaled, 0.5, :pooled, 0.0, "", shape, 1.0).has(1.0)
+  expect a_forgotten_spread_never_gets_a_range(
+    scaled,
+    0.5,
+    :pooled,
+    0.0,
+    "",
+    shape,
+    none,
+  ) fails :missing_spread
+  expect a_forgotten_spread_never_gets_an_audit(scaled, 0.5, :pooled, shape, scaled).overall.covered
+    == if shape == :separate_ends { 3 } else { 2 }
+  expect a_forgotten_spread_never_gets_an_audit(
+    scaled,
+    0.5,
+    :pooled,
+    shape,
+    plain,
+  ) fails conformal.BadExample { index: 0, fault: :missing_spread }
+}
+
 test "the largest numbers that the law allows get a range, and bad ones get a failure" {
   examples = [NumberExample { prediction: -1e59, outcome: 1e59 }]
   ranges_never_panic(examples, 0.5, :per_group, examples, F64.max_value(), "")
