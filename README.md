@@ -37,18 +37,58 @@ fn main() {
 
 demo/main.stet is a larger program. It shows a pooled range that covers 91% overall but only 54% of a hard group, and how `:per_group` mends that.
 
+## Shapes
+`calibrate` takes a shape, as in `RangePredictor.calibrate(trips, 0.8, shape: :upper_bound)`. Say that nine trips were each predicted at 30 minutes, and took 28, 29, 30, 31, 32, 34, 37, 42 and 50.
+
+| Shape | Choose it when | At 0.8, 40 gets | Examples needed for 0.9 |
+|-|-|-|-|
+| `:symmetric`, the default | Errors are about as large either way, or examples are scarce. | 28 to 52 | 9 |
+| `:separate_ends` | Errors are lopsided or the model is biased, and both ends matter. Each side takes at most half of the misses. | 38 to 60 | 19 |
+| `:upper_bound` | You only need "at most this much", as when you plan stock. | -Infinity to 52 | 9 |
+| `:lower_bound` | You only need "at least this much". | 39 to Infinity | 9 |
+
+An upper end's error is the outcome minus the prediction, with its sign, and a lower end's is the reverse. So a cutoff may be negative, and a biased model's range may leave out its own prediction. Choose the shape before you look at the held-out outcomes.
+
+## Spreads
+If some predictions are less sure than others, give each a `spread`: your guess at the size of its error, such as a standard deviation or the price itself. A score is then the error divided by the spread, and a new range's margin is the cutoff times its own spread. That works in every shape, pooled or per group.
+
+```stet
+import stats/conformal { NumberExample, RangePredictor }
+
+fn main() {
+  held_out = [
+    NumberExample { prediction: 100.0, outcome: 110.0, spread: 10.0 },
+    NumberExample { prediction: 200.0, outcome: 190.0, spread: 20.0 },
+    NumberExample { prediction: 400.0, outcome: 480.0, spread: 40.0 },
+    NumberExample { prediction: 80.0, outcome: 68.0, spread: 8.0 },
+  ]
+  prices = RangePredictor.calibrate(held_out, 0.6)
+  Console.print("{prices.predict(1000.0, spread: 100.0)}")  // 850 to 1150
+  Console.print("{prices.predict(20.0, spread: 2.0)}")  // 17 to 23
+
+  at_most = RangePredictor.calibrate(held_out, 0.6, shape: :upper_bound)
+  Console.print("{at_most.predict(1000.0, spread: 100.0)}")  // -Infinity to 1100
+}
+```
+
+- **Spreads, like predictions, mustn't be fitted to the held-out outcomes.** Work them out from what you'd know before the outcome, in the same way for held-out and new data. A poor guess then still gets the coverage on average, but its ranges fit less well.
+- A spread has to be positive and finite, or the call fails with `:bad_spread`, or `:not_a_number` for a NaN.
+- The held-out examples all have one or none has, and predictions and audits have to match them. Otherwise the call fails with `:missing_spread` or `:unexpected_spread`.
+- Dividing and multiplying by a spread both round up. That leaves an exact end as it is, and may widen another by a few floats.
+
 ## The calls
 | Call | What it does |
 |-|-|
-| `RangePredictor.calibrate(examples, coverage, grouping = :pooled)` | Learns from a model that guesses a number. A score is the distance to the outcome. |
+| `RangePredictor.calibrate(examples, coverage, grouping = :pooled, shape = :symmetric)` | Learns from a model that guesses a number. A score is the error, divided by the spread if there is one. |
 | `LabelPredictor.calibrate(examples, coverage, grouping = :pooled)` | Learns from a model that gives each label a weight, such as a probability, a logit or votes. A label is its position from 0, and a score is minus its weight. |
-| `predict(prediction, group = "")` | Returns a `Range`, with `low`, `high`, `has(outcome)`, `width()` and `is_unbounded()`. Both ends are included. |
+| `predict(prediction, group = "", spread = none)` | Returns a `Range`, with `low`, `high`, `has(outcome)`, `width()` and `is_unbounded()`. Both ends are included. |
 | `predict(weights, group = "")` | Returns the labels that have enough weight, in rising order. There may be none. |
-| `audit(examples)` | Returns an `overall` tally, and one for each of the `groups`, even if they were pooled. Each has `covered`, `example_count`, `rate()` and `mean_size()`. |
-| `cutoff(group = "")` | Returns the cutoff's `score`, `rank` and `example_count`, and whether it `has_too_few_examples()`. |
+| `audit(examples)` | Returns an `overall` tally, and one for each of the `groups`, even if they were pooled. Each has `covered`, `example_count`, `rate()` and `mean_size()`. For ranges, `below` and `above` count the misses on each side. A range's size is its width, or if it's one-sided, the distance from the prediction to its bound. |
+| `cutoff(group = "")` | Returns the cutoff's `score`, `rank` and `example_count`, and whether it `has_too_few_examples()`. With separate ends, it's the upper end's. |
+| `lower_cutoff(group = "")`, `upper_cutoff(group = "")` | Return the cutoff for that end of a range, or none if the shape leaves it open. |
 | `cutoff_of(scores, coverage)` | Picks a cutoff from scores of your own, where higher is worse. |
-| `rank(example_count, coverage)` | Returns ⌈(example_count + 1) × coverage⌉. |
-| `examples_needed(coverage)` | Returns the fewest that aren't too few, such as 19 for 0.95, or none for 1. |
+| `rank(example_count, coverage, shape = :symmetric)` | Returns ⌈(example_count + 1) × coverage⌉. Separate ends take (1 + coverage) / 2 in place of the coverage. |
+| `examples_needed(coverage, shape = :symmetric)` | Returns the fewest that aren't too few, such as 19 for 0.95, or none for 1. |
 | `read_coverage(text)` | Reads a coverage such as "0.95", or returns none. A coverage is an exact decimal and not a float. |
 
 `calibrate`, `audit` and `cutoff_of` fail with a `BadExample`, which has the first bad one's `index` and its `fault`. `predict` fails with just the `Fault`.
@@ -60,28 +100,33 @@ demo/main.stet is a larger program. It shows a pooled range that covers 91% over
 - **Errors that are equal as decimals needn't tie as floats.** With a cutoff of 0.7, the range around 0.2 ends at 0.8999999999999999, and misses 0.9. The coverage still holds. If such ties matter, pass whole numbers, such as cents.
 
 ## What's proved
-These hold for every call that returns. The laws that span several calls are in proved.stet.
-- **The coverage holds.** Take any examples, leave each out in turn, and calibrate on the rest. At least the share that you asked for are in their range or set. With `:per_group`, that's so in each group.
-- The rank is exactly ⌈(n + 1) × coverage⌉, and the cutoff is the score at that rank. `examples_needed` and `has_too_few_examples` are exact too.
+These hold for every call that returns, in every shape and with any spreads unless they say otherwise. The laws that span several calls are in proved.stet.
+- **The coverage holds.** Take any examples, leave each out in turn, and calibrate on the rest. At least the share that you asked for are in their range or set. With `:per_group`, that's so in each group. With separate ends, those below their range are at most half of the misses that you allowed, and so are those above.
+- The rank is exactly ⌈(n + 1) × coverage⌉, or ⌈(n + 1) × (1 + coverage) / 2⌉ for separate ends, and each cutoff is the score at that rank. `examples_needed` and `has_too_few_examples` are exact too.
 - With too few examples, the answer is an unbounded range or every label. `is_unbounded` is true just when a range runs from minus infinity to infinity.
 - With the same examples, higher coverage never shrinks a range or removes a label, even by rounding.
-- A finite outcome is outside its range just when at least that rank's number of held-out errors are too small to reach it. A label is left out just when that many true labels had more weight.
-- An error is the distance between the two floats, or the very next float if the distance doesn't reach back to the outcome. So with enough examples, a range's margin is at most one float more than the distance at the rank.
+- A finite outcome is outside its range just when, for one of the shape's cutoffs, at least that rank's number of held-out scores are too small to reach it at its own spread. A label is left out just when that many true labels had more weight.
+- An error is the distance between the two floats, with its sign unless the shape is symmetric, or the very next float if that doesn't reach back to the outcome. So with enough examples and no spreads, a margin is at most one float more than the distance at the rank. With spreads, a score is the error divided by the spread, and a margin is the cutoff times the spread, or in each case the very next float.
 - A set's labels are in rising order, and none is there twice.
 - With `:per_group`, all of that goes by the group's own examples, and no change to the other groups' examples changes its range or set.
-- An audit counts each example once overall and once in its group, and as covered just when `predict` would have covered it. It lists no other groups. Its sizes add up the widths or the numbers of labels that `predict` would have given, and `rate()` and `mean_size()` divide by the count.
-- `calibrate`, `predict` and `audit` refuse a NaN, an infinite prediction or outcome, and a true label that has no weight. `cutoff_of` refuses a NaN. They refuse nothing else, and a failure names the first bad example and its fault.
+- An audit counts each example once overall and once in its group, and as covered just when `predict` would have covered it. It lists no other groups. An outcome is counted as below just when it's under its range's low end, and those below, above and covered add up to the count. Its sizes add up the widths, the distances to one-sided bounds or the numbers of labels that `predict` would have given, and `rate()` and `mean_size()` divide by the count.
+- A forgotten spread never gets a range or an audit: the held-out examples and the new ones all have one, or none has.
+- `calibrate`, `predict` and `audit` refuse such a mix, a NaN, an infinite prediction or outcome, a spread that's zero, negative or infinite, and a true label that has no weight. `cutoff_of` refuses a NaN. They refuse nothing else, and a failure names the first bad example and its fault.
 
-`calibrate`, `predict`, `audit` and `cutoff_of` never panic. For ranges, that's proved as long as no finite held-out prediction or outcome is above 1e59 in size. No index, sum or division in the package can panic, whatever the numbers. Neither covers running out of memory.
+`calibrate`, `predict`, `audit` and `cutoff_of` never panic. For calibrating ranges, that's proved as long as there are no spreads, and no finite held-out prediction or outcome is above 1e59 in size. No index, sum or division in the package can panic, whatever the numbers. Neither covers running out of memory.
 
 ### Where the proofs stop
 - They count examples, and don't speak of chance. The share that's covered when left out is a new example's chance only if it's drawn like the held-out ones, which is up to you.
-- They go by float arithmetic. They say which floats are subtracted, added or divided, but not how far that is from the exact answer.
+- They go by float arithmetic. They say which floats are subtracted, added, multiplied or divided, but not how far that is from the exact answer.
 
 ## What's checked on every call
 - Calibration checks that each example's error, rounded up by one float if need be, reaches back to its outcome, so that a repeat of the example at the cutoff isn't lost to rounding. It would panic otherwise. The proof of coverage for ranges relies on that check. It's proved to pass for numbers up to 1e59 in size, which is about the prover's limit. For larger ones that's only tested, at every scale of float.
+- With spreads, calibration also checks that each example's score, times its own spread, reaches back to its outcome. It would panic otherwise, and the proof of coverage relies on that check too. That it passes is only tested, at every scale of error and of spread.
 - A coverage is above 0 and at most 1, by its type.
 
 ## What's only tested
-- The defaults, which are `:pooled` and the group "".
+- The defaults, which are `:pooled`, `:symmetric`, no spread and the group "".
+- That dividing or multiplying by a spread gives the smallest float that's at least the exact answer, and so that exact arithmetic gives exact ends.
+- That a range's low end is never above its high end. If it were, the proofs would count an outcome between them only as below.
+- That `cutoff` gives the upper one of two separate ends.
 - The order of an audit's groups, reading a coverage, and all printed text, including each fault's words.
