@@ -88,12 +88,10 @@ fn Audit.of(verdicts: [Verdict]) -> Audit {
   by_group = verdicts.group_by(verdict => verdict.group)
   var groups = Map<Text, Tally>()
   for group, members in by_group {
-    invariant every name, _ in by_group { _rest.has(name) or groups.has(name) }
     invariant every done, tally in groups {
       tally.example_count > 0 and is_tally(tally, verdicts.filter(verdict => verdict.group == done))
     }
 
-    prove identical(members, verdicts.filter(verdict => verdict.group == group))
     groups[group] = Tally.of(members)
   }
 
@@ -105,9 +103,7 @@ fn Tally.of(verdicts: [Verdict]) -> Tally {
   claim is_tally(result, verdicts)
 
   var tally = Tally { example_count: 0, covered: 0, total_size: 0.0 }
-  for at, verdict in verdicts {
-    invariant is_tally(tally, verdicts[..at])
-
+  for verdict in verdicts {
     tally.example_count += 1
     tally.covered += Int(verdict.landing == :covered)
     tally.below += Int(verdict.landing == :below)

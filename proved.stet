@@ -432,7 +432,6 @@ pub fn few_left_out_outcomes_miss(
   var count = 0, below = 0, above = 0
   for at, new in examples {
     invariant count == examples[..at].count(e => grouping == :pooled or e.group == group)
-    invariant 0 <= below <= at and 0 <= above <= at
     invariant if shape == :symmetric {
       below + above
         <= outliers_among(examples[..at], examples, :both, coverage, grouping, group, shape)

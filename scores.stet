@@ -54,7 +54,6 @@ proof fn rounding_up_is_enough(example: NumberExample, side: Side) {
 
   if is_moderate {
     prove -3e59 <= example.distance(side) <= 3e59
-    prove -4e59 <= margin <= 4e59 and example.distance(side) < margin
     if side != :upper {
       larger_margin_reaches_down(example.prediction, example.outcome, margin)
     }

@@ -65,12 +65,6 @@ proof fn higher_cutoffs_widen(
     first.cutoff_on(:upper, group).score,
     second.cutoff_on(:upper, group).score,
   )
-  rounding_keeps_order(
-    prediction,
-    spread,
-    first.cutoff_on(:both, group).score,
-    second.cutoff_on(:both, group).score,
-  )
 }
 
 proof fn higher_score_reaches(new: NumberExample, side: Side, small: F64, large: F64) {
@@ -139,10 +133,6 @@ proof fn too_few_are_closer(
   prove every e in peers {
     if e.distance(side) < margin { e.score_on(side) < cutoff.score }
   }
-
-  prove peers.count(e => e.distance(side) < margin)
-    <= peers.count(e => e.score_on(side) < cutoff.score)
-  prove peers.count(e => e.distance(side) < margin) < cutoff.rank
 }
 
 // Says whether an example is one of the group's, and an outlier among them on this side.
@@ -190,8 +180,5 @@ proof fn few_are_outliers(
   )
 
   scores = scores_on(side, examples, grouping, group)
-  prove every score in scores { not score.is_nan() }
   enough_are_not_outliers(scores, coverage, shape)
-  prove outliers_among(examples, examples, side, coverage, grouping, group, shape)
-    == scores.count(s => is_outlier(s, scores, coverage, shape))
 }
