@@ -128,5 +128,4 @@ These hold for every call that returns, in every shape and with any spreads unle
 - The defaults, which are `:pooled`, `:symmetric`, no spread and the group "".
 - That dividing or multiplying by a spread gives the smallest float that's at least the exact answer, and so that exact arithmetic gives exact ends.
 - That a range's low end is never above its high end. If it were, the proofs would count an outcome between them only as below.
-- That `cutoff` gives the upper one of two separate ends.
 - The order of an audit's groups, reading a coverage, and all printed text, including each fault's words.

@@ -82,6 +82,22 @@ spec fn is_audit(audit: Audit, verdicts: [Verdict]) -> Bool {
     }
 }
 
+// No outcome is lost between the three counts, overall or in a group.
+spec fn Audit.adds_up(self) -> Bool {
+  @overall.adds_up() and every _, tally in @groups { tally.adds_up() }
+}
+
+spec fn Tally.adds_up(self) -> Bool { @covered + @below + @above == @example_count }
+
+proof fn every_verdict_is_counted(audit: Audit, verdicts: [Verdict]) {
+  require is_audit(audit, verdicts), every v in verdicts { v.landing != :not_in_set }
+  claim audit.adds_up()
+
+  prove every group, tally in audit.groups { tally.adds_up() } by {
+    prove every v in verdicts.filter(verdict => verdict.group == group) { v.landing != :not_in_set }
+  }
+}
+
 fn Audit.of(verdicts: [Verdict]) -> Audit {
   claim is_audit(result, verdicts)
 

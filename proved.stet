@@ -1,8 +1,8 @@
 // Laws that span several calls. Each is a claim on a function that makes the calls as a user would.
 // This isn't a `pub module`, so the package's users can't import it.
 import ./conformal {
-  Audit, Tally, Coverage, Grouping, LabelExample, LabelPredictor, NumberExample, Range,
-  RangePredictor, Cutoff, Shape, Side, cutoff_of, is_cutoff, is_shape_cutoff, is_usable, margin_for,
+  Audit, Coverage, Grouping, LabelExample, LabelPredictor, NumberExample, Range, RangePredictor,
+  Cutoff, Shape, Side, cutoff_of, is_cutoff, is_shape_cutoff, is_usable, margin_for,
 }
 import ./rounding { multiplying_up_keeps_order }
 
@@ -507,19 +507,6 @@ fn left_out_miss(
   proof sides_make_the_range(predictor, NumberExample { ..new, group })
   is_below = not (range.low <= new.outcome)
   (is_below, not is_below and not (new.outcome <= range.high))
-}
-
-// No outcome is lost between the three counts, overall or in a group.
-pub fn audited_outcomes_add_up(predictor: RangePredictor, later: [NumberExample]) -> Audit {
-  claim if succeeds {
-    adds_up(result.overall) and every _, tally in result.groups { adds_up(tally) }
-  }
-
-  predictor.audit(later)
-}
-
-spec fn adds_up(tally: Tally) -> Bool {
-  tally.covered + tally.below + tally.above == tally.example_count
 }
 
 // A range that was scaled by a spread on one call and not on the other would be in the wrong units.

@@ -116,7 +116,8 @@ test "an audit's counts add up, and a forgotten spread gets no answer" {
   scaled = scaled_examples("")
   plain = [NumberExample { prediction: 0.0, outcome: 1.0 }]
   predictor = RangePredictor.calibrate(scaled, 0.1, :pooled, shape)
-  expect audited_outcomes_add_up(predictor, scaled).overall.example_count == 3
+  tally = predictor.audit(scaled).overall
+  expect tally.covered + tally.below + tally.above == 3
   a_range_predictor_never_panics(predictor, scaled, F64.max_value(), "", F64.max_value())
 
   expect a_forgotten_spread_never_gets_a_range(scaled, 0.5, :pooled, 0.0, "", shape, 1.0).has(1.0)

@@ -101,6 +101,9 @@ pub fn RangePredictor.cutoff(self, group: Str = "") -> Cutoff {
 
 // Returns the cutoff for how far a range reaches below its prediction, or none for an upper bound.
 pub fn RangePredictor.lower_cutoff(self, group: Str = "") -> Cutoff? {
+  claim (result is none) == (@shape() == :upper_bound)
+  claim if @shape() != :separate_ends and result is some(lower) { identical(lower, @cutoff(group)) }
+
   match @cutoffs {
     :symmetric(lower) | :lower_bound(lower) | :separate_ends(lower, _) => lower.for_group(group)
     :upper_bound(_) => none
@@ -109,6 +112,9 @@ pub fn RangePredictor.lower_cutoff(self, group: Str = "") -> Cutoff? {
 
 // Returns the cutoff for how far a range reaches above its prediction, or none for a lower bound.
 pub fn RangePredictor.upper_cutoff(self, group: Str = "") -> Cutoff? {
+  claim (result is none) == (@shape() == :lower_bound)
+  claim if result is some(upper) { identical(upper, @cutoff(group)) }
+
   match @cutoffs {
     :symmetric(upper) | :upper_bound(upper) | :separate_ends(_, upper) => upper.for_group(group)
     :lower_bound(_) => none
@@ -159,9 +165,13 @@ pub fn RangePredictor.audit(self, examples: [NumberExample]) -> Audit fails BadE
   claim succeeds == examples.all(e => e.is_valid() and (e.spread is not none) == expected)
   claim if fails bad { is_first_bad(bad, examples.map(e => e.fault(expected))) }
   claim if succeeds { is_audit(result, examples.map(e => @judge(e))) }
+  claim if succeeds { result.adds_up() }
 
   check_number_examples(examples, @has_spreads else starts_with_spread(examples))
-  Audit.of(examples.map(example => @judge(example)))
+  verdicts = examples.map(example => @judge(example))
+  audit = Audit.of(verdicts)
+  proof every_verdict_is_counted(audit, verdicts)
+  audit
 }
 
 fn RangePredictor.judge(self, example: NumberExample) -> Verdict {
