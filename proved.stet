@@ -92,13 +92,15 @@ pub fn too_few_examples_give_an_unbounded_range(
   }
 
   predictor = RangePredictor.calibrate(examples, coverage, grouping, shape)
+  range = predictor.predict(prediction, group, spread)
   prove every side: Side {
     if shape.has(side) and are_too_few(count, coverage, shape) {
       predictor.cutoff_on(side, group).score == F64.infinity()
     }
   }
 
-  predictor.predict(prediction, group, spread)
+  proof infinite_cutoffs_rule_nothing_out(predictor, prediction, group, spread)
+  range
 }
 
 pub fn too_few_examples_give_every_label(

@@ -67,6 +67,24 @@ proof fn higher_cutoffs_widen(
   )
 }
 
+proof fn infinite_cutoffs_rule_nothing_out(
+  predictor: RangePredictor,
+  prediction: F64,
+  group: Text,
+  spread: F64?,
+) {
+  require prediction.is_finite(), is_usable(spread)
+
+  spec are_infinite = every side: Side {
+    if predictor.shape().has(side) { predictor.cutoff_on(side, group).score == F64.infinity() }
+  }
+
+  spec range = predictor.range_for(prediction, group, spread)
+  claim if are_infinite {
+    range.low == -F64.infinity() and range.high == F64.infinity()
+  }
+}
+
 proof fn higher_score_reaches(new: NumberExample, side: Side, small: F64, large: F64) {
   require new.is_valid()
   claim if small <= large and is_within(new, side, small) { is_within(new, side, large) }
