@@ -1,15 +1,17 @@
 # Notes
 
 ## Open questions about the spec
-None.
+- Which of its two multiples does an end go to? The ticket on steps doesn't say, and its cases fit
+  both the nearer one and the outer one. It's the outer one, since the nearer would break rule 2:
+  with a step of 1, 41.75 to 48.25 gets 41 to 49, and not 42 to 48.
 
 ## Rules that must always hold
 1. The cutoff's rank is exact. With n examples it's ⌈(n + 1) × coverage⌉, or with separate ends
    ⌈(n + 1) × (1 + coverage) / 2⌉ for each, and rounding never moves it.
-2. I get the coverage that I asked for, in every shape and with any spreads: an outcome that's no
-   more wrong than the cutoff is in its range or set, even at a tie and at any scale. That goes by
-   the exact distance between the floats, and not between the decimals that they were written as.
-   With separate ends, neither side takes more than half of the misses that I allowed.
+2. I get the coverage that I asked for, in every shape and with any spreads or step: an outcome
+   that's no more wrong than the cutoff is in its range or set, even at a tie and at any scale. That
+   goes by the exact distance between the floats, and not between the decimals that they were
+   written as. With separate ends, neither side takes more than half of the misses that I allowed.
 3. With too few examples, I get an unbounded range or every label, and never a guess.
 4. Asking for higher coverage never shrinks a range or removes a label.
 5. When I ask for groups, my group's answers depend only on my group's examples.
@@ -17,14 +19,22 @@ None.
    below, those above and those covered add up to the count.
 7. A bad number is refused, and never skipped or turned into an answer. I'm told the first bad
    example.
-8. My range is no wider than the held-out errors call for, apart from a few floats of rounding, and
-   my set has no label twice. Where the arithmetic is exact, so are a range's ends.
+8. My range is no wider than the held-out errors call for, apart from a few floats of rounding and
+   the move to my step's multiples, and my set has no label twice. With no step, where the
+   arithmetic is exact, so are a range's ends.
 9. A forgotten spread never gives an answer. The held-out examples all have one or none has, and
    that predictor's predictions and audits must match them.
+10. With a step, every finite end is a multiple of it, and no other multiple lies between that end
+    and the one that I'd get with no step. A multiple is the float that I'd get by writing that
+    decimal, and zero is never -0. Where floats are further apart than the step, each is a multiple.
+11. A step changes only a range's finite ends, and so what an audit counts and sizes. Cutoffs, ranks
+    and the examples needed don't depend on it.
 
 ## Other rules
 - Coverage is above 0 and at most 1, with up to 18 decimal places. A coverage of 1 always has too
   few examples.
+- At the power of two where floats get further apart than the step, the gap on one side is still
+  within it. That float counts as a multiple too, and so does its negative.
 - Groups are compared by their exact text, so "North" and "north" are two groups. An example or a
   prediction that names no group is in the group "".
 - With `:per_group`, a group that calibration never saw has too few examples, even if it's only
