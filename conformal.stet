@@ -5,6 +5,7 @@ pub module
 // The claims are about calls that return, so every index and sum has to be proved safe too.
 must only panic explicitly
 
+import ./multiples { Multiples }
 import ./rounding { divide_up, multiply_up }
 
-part audit, coverage, cutoff, faults, groups, labels, ranges, scores, shapes, spreads
+part audit, coverage, cutoff, faults, groups, labels, ranges, scores, shapes, spreads, steps

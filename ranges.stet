@@ -33,16 +33,19 @@ Range is Shown {
 }
 
 // Turns a model's predictions into ranges. It keeps none of the examples. `has_spreads` is none
-// if there weren't any. Every range is then unbounded, with or without a spread.
-pub type RangePredictor { cutoffs: ShapeCutoffs, has_spreads: Bool? }
+// if there weren't any. Every range is then unbounded, with or without a spread. `multiples` is
+// none if there's no step.
+pub type RangePredictor { cutoffs: ShapeCutoffs, has_spreads: Bool?, multiples: Multiples? }
 
 // Learns how far off the model tends to be. It fails if a number is NaN or infinite, if a spread
-// isn't positive, or if only some of the examples have one.
+// isn't positive, or if only some of the examples have one. With a step, each range's ends are
+// rounded outward to multiples of it.
 pub fn RangePredictor.calibrate(
   examples: [NumberExample],
   coverage: Coverage,
   grouping: Grouping = :pooled,
   shape: Shape = :symmetric,
+  step: Step? = none,
 ) -> RangePredictor fails BadExample {
   spec is_unmixed = examples.all(e => e.spread is none) or examples.all(e => e.spread is not none)
   claim succeeds == (examples.all(e => e.is_valid()) and is_unmixed)
@@ -87,6 +90,7 @@ pub fn RangePredictor.calibrate(
   RangePredictor {
     cutoffs: ShapeCutoffs.pick(examples, coverage, grouping, shape),
     has_spreads: if examples.is_empty() { none } else { has_spreads },
+    multiples: step.map(Multiples.new),
   }
 }
 
@@ -149,7 +153,7 @@ pub fn RangePredictor.predict(self, prediction: F64, group: Str = "", spread: F6
     above = @upper_cutoff(group).map(cutoff => margin_for(cutoff.score, spread))
     low = below.map(margin => prediction - margin) else -F64.infinity()
     high = above.map(margin => prediction + margin) else F64.infinity()
-    identical(result, Range { low, high })
+    identical(result, Range { low, high }.rounded_to(@multiples))
   }
 
   needs_spread = @has_spreads else (spread is not none)
@@ -200,8 +204,17 @@ fn Range.landing(self, outcome: F64) -> Landing {
   if @has(outcome) { :covered } else if outcome < @low { :below } else { :above }
 }
 
-// This and `margin` are inline, since those two calls made a pooled prediction half again as slow.
+// This and the calls below are inline, since they made a pooled prediction half again as slow.
 internal inline fn RangePredictor.range_for(
+  self,
+  prediction: F64,
+  group: Str,
+  spread: F64?,
+) -> Range {
+  @unrounded_range(prediction, group, spread).rounded_to(@multiples)
+}
+
+internal inline fn RangePredictor.unrounded_range(
   self,
   prediction: F64,
   group: Str,

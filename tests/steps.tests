@@ -1,0 +1,86 @@
+// Tests steps from outside, with only what a user can call.
+import conformal { Millionths, NumberExample, Range, RangePredictor, Shape, Step }
+
+fn trips(outcomes: [F64]) -> List<NumberExample> {
+  outcomes.map(outcome => NumberExample { prediction: 30.0, outcome })
+}
+
+fn minutes(step: Step?, shape: Shape = :symmetric) -> RangePredictor {
+  RangePredictor.calibrate(trips([33.75]), 0.5, :pooled, shape, step)
+}
+
+test "a step rounds a range's ends, and not its cutoff" {
+  expect "{minutes(none).predict(45.0)}" == "41.25 to 48.75"
+  expect "{minutes(1).predict(45.0)}" == "41 to 49"
+  expect "{minutes(5).predict(45.0)}" == "40 to 50"
+  expect "{minutes(0.25).predict(45.0)}" == "41.25 to 48.75"
+
+  step: Step = each(1, 5, 0.25)
+  expect minutes(step).cutoff() == minutes(none).cutoff() and minutes(step).cutoff().score == 3.75
+}
+
+test "cents print as they're written" {
+  examples = [NumberExample { prediction: 0.0, outcome: 0.048 }]
+  expect "{RangePredictor.calibrate(examples, 0.5, step: 0.01).predict(0.3)}" == "0.25 to 0.35"
+}
+
+test "an end of zero prints with no sign" {
+  expect "{minutes(1).predict(-4.0)}" == "-8 to 0"
+  expect "{minutes(1).predict(4.0)}" == "0 to 8"
+
+  perfect = RangePredictor.calibrate(trips([30.0]), 0.5, step: 1)
+  expect "{perfect.predict(-0.0)}" == "0 to 0"
+}
+
+test "an end moves outward even if the inner multiple is nearer, so no outcome is lost" {
+  expect "{minutes(1).predict(45.5)}" == "41 to 50"
+  expect "{minutes(1).predict(44.5)}" == "40 to 49"
+  expect minutes(1000).predict(30.0).has(33.75)
+}
+
+test "a step works in every shape" {
+  expect minutes(1, :upper_bound).predict(45.0) == Range { low: -F64.infinity(), high: 49.0 }
+  expect minutes(1, :lower_bound).predict(44.5) == Range { low: 48.0, high: F64.infinity() }
+
+  examples = trips([28.25, 31.0, 37.75])
+  expect RangePredictor.calibrate(examples, 0.5, shape: :separate_ends, step: 1).predict(40.0)
+    == Range { low: 38.0, high: 48.0 }
+  expect RangePredictor.calibrate(examples, 0.6, shape: :separate_ends, step: 1)
+    .predict(40.0)
+    .is_unbounded()
+}
+
+test "a step works with spreads and groups" {
+  examples = [NumberExample { prediction: 100.0, outcome: 110.0, group: "city", spread: 8.0 }]
+  prices = RangePredictor.calibrate(examples, 0.5, :per_group, step: 1000)
+  expect "{prices.predict(300_000.0, "city", 31_000.0)}" == "261000 to 339000"
+  expect prices.predict(300_000.0, "country", 31_000.0).is_unbounded()
+}
+
+test "an audit counts and sizes the rounded ranges" {
+  later = [40.0, 41.0, 49.0, 50.0].map(outcome => NumberExample { prediction: 45.0, outcome })
+  tally = minutes(1).audit(later).overall
+  expect tally.below == 1 and tally.above == 1
+  expect "{tally}" == "2 of 4 covered (50.0%), mean size 8.00"
+}
+
+test "a one-sided size runs from the prediction, which isn't rounded, to the rounded bound" {
+  later = [NumberExample { prediction: 44.5, outcome: 48.125 }]
+  expect "{minutes(1, :upper_bound).audit(later).overall}"
+    == "1 of 1 covered (100.0%), mean size 4.50"
+  expect "{minutes(1, :lower_bound).audit(later).overall}"
+    == "1 of 1 covered (100.0%), mean size 3.50"
+}
+
+test "where floats are further apart than the step, a range stays as it is" {
+  expect minutes(0.000001).predict(1e300) == Range { low: 1e300, high: 1e300 }
+  expect minutes(none).predict(1e300) == Range { low: 1e300, high: 1e300 }
+}
+
+test "a step is above 0 and at most a billion, with up to six places" {
+  expect conformal.read_step(each("0", "-1", "0.0000001", "1000000001", "1000000000.000001", ""))
+    is none
+  expect conformal.read_step("0.000001") == Step(0.000001)
+  expect conformal.read_step("1000000000") == Step(1_000_000_000)
+  expect Step.of(Millionths(each(0, -1, 1_000_000_001))) is none
+}
