@@ -1,0 +1,64 @@
+// Why a larger count never becomes a smaller float.
+
+part of millionths
+
+pub proof fn floats_keep_order(small: Count, large: Count) {
+  require small <= large
+  claim to_float(small) <= to_float(large)
+
+  if small >= 0 {
+    sizes_keep_order(small, large)
+  } else if large < 0 {
+    sizes_keep_order(-large, -small)
+  } else {
+    sizes_keep_order(0, -small)
+    sizes_keep_order(0, large)
+  }
+}
+
+proof fn sizes_keep_order(small: Count, large: Count) {
+  require 0 <= small <= large
+  claim size_to_float(small) <= size_to_float(large)
+
+  if large > (1 << 33) * million {
+    first = divide_to_odd(max(small, (1 << 33) * million))
+    second = divide_to_odd(large)
+    prove 1 << 55 <= first <= second <= 1 << 106
+    mixed_numbers_keep_order(
+      Int(first / max_exact),
+      Int(first % max_exact),
+      Int(second / max_exact),
+      Int(second % max_exact),
+    )
+    if small <= (1 << 33) * million {
+      mixed_numbers_keep_order(4, 0, Int(second / max_exact), Int(second % max_exact))
+      prove size_to_float(small) <= 8589934592.0
+      prove 8589934592.0 <= size_to_float(large)
+    } else {
+      prove first == divide_to_odd(small)
+      low = mixed_number(Int(first / max_exact), Int(first % max_exact))
+      high = mixed_number(Int(second / max_exact), Int(second % max_exact))
+      scaling_keeps_order(low, high)
+      prove size_to_float(small) == low * F64(1 << 31)
+      prove size_to_float(large) == high * F64(1 << 31)
+    }
+  }
+}
+
+proof fn mixed_numbers_keep_order(whole: Int, part: Int, next_whole: Int, next_part: Int) {
+  require 0 <= whole <= next_whole <= max_exact, 0 <= part < max_exact, 0 <= next_part < max_exact
+  require whole < next_whole or part <= next_part
+  claim mixed_number(whole, part) <= mixed_number(next_whole, next_part)
+
+  if whole < next_whole {
+    prove 0.0 <= F64(part) / F64(max_exact) <= 1.0
+    prove F64(whole) + 1.0 <= F64(next_whole)
+    prove mixed_number(whole, part) <= F64(next_whole)
+    prove F64(next_whole) <= mixed_number(next_whole, next_part)
+  }
+}
+
+proof fn scaling_keeps_order(small: F64, large: F64) {
+  require small <= large
+  claim small * F64(1 << 31) <= large * F64(1 << 31)
+}
