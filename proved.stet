@@ -2,8 +2,9 @@
 // This isn't a `pub module`, so the package's users can't import it.
 import ./conformal {
   Audit, Coverage, Grouping, LabelExample, LabelPredictor, NumberExample, Range, RangePredictor,
-  Cutoff, Shape, Side, cutoff_of, is_cutoff, is_shape_cutoff, is_usable, margin_for,
+  Cutoff, Shape, Side, Step, cutoff_of, is_cutoff, is_shape_cutoff, is_usable, margin_for,
 }
+import ./multiples { Multiples }
 import ./rounding { multiplying_up_keeps_order }
 
 part proofs/left_out, proofs/sides
@@ -20,12 +21,13 @@ pub fn higher_coverage_never_shrinks_a_range(
   group: Text,
   shape: Shape = :symmetric,
   spread: F64? = none,
+  step: Step? = none,
 ) -> Bool {
   require lower <= higher
   claim if succeeds { result }
 
-  at_lower = RangePredictor.calibrate(examples, lower, grouping, shape)
-  at_higher = RangePredictor.calibrate(examples, higher, grouping, shape)
+  at_lower = RangePredictor.calibrate(examples, lower, grouping, shape, step)
+  at_higher = RangePredictor.calibrate(examples, higher, grouping, shape, step)
   narrow = at_lower.predict(prediction, group, spread)
   wide = at_higher.predict(prediction, group, spread)
   prove every side: Side {
@@ -85,13 +87,14 @@ pub fn too_few_examples_give_an_unbounded_range(
   group: Text,
   shape: Shape = :symmetric,
   spread: F64? = none,
+  step: Step? = none,
 ) -> Range {
   spec count = examples.count(e => grouping == :pooled or e.group == group)
   claim if succeeds and are_too_few(count, coverage, shape) {
     result.low == -F64.infinity() and result.high == F64.infinity()
   }
 
-  predictor = RangePredictor.calibrate(examples, coverage, grouping, shape)
+  predictor = RangePredictor.calibrate(examples, coverage, grouping, shape, step)
   range = predictor.predict(prediction, group, spread)
   prove every side: Side {
     if shape.has(side) and are_too_few(count, coverage, shape) {
@@ -151,7 +154,8 @@ proof fn cutoff_decides(
 }
 
 // This is why the coverage holds. If a new example is drawn like the others, it's as likely to take
-// any place in their order, and at most 1 - coverage of those places are this far back.
+// any place in their order, and at most 1 - coverage of those places are this far back. It's for
+// ranges with no step, since a rounded one may cover an outlier too.
 pub fn only_an_outlier_misses_its_range(
   examples: [NumberExample],
   coverage: Coverage,
@@ -248,6 +252,7 @@ pub fn no_narrower_margin_would_do(
   margin: F64,
   group: Text,
   shape: Shape = :symmetric,
+  step: Step? = none,
 ) -> RangePredictor {
   require examples.all(e => e.spread is none)
   spec peers = examples.filter(e => grouping == :pooled or e.group == group)
@@ -259,7 +264,7 @@ pub fn no_narrower_margin_would_do(
     }
   }
 
-  predictor = RangePredictor.calibrate(examples, coverage, grouping, shape)
+  predictor = RangePredictor.calibrate(examples, coverage, grouping, shape, step)
   prove every side: Side {
     if shape.has(side) and margin < predictor.cutoff_on(side, group).score {
       not reaches(peers.count(e => e.distance(side) < margin), peers.size, coverage, shape)
@@ -295,13 +300,14 @@ pub fn other_groups_never_change_a_range(
   group: Text,
   shape: Shape = :symmetric,
   spread: F64? = none,
+  step: Step? = none,
 ) -> Bool {
   spec own = before.filter(e => e.group == group)
   spec is_unchanged = identical(own, after.filter(e => e.group == group))
   claim if succeeds and is_unchanged { result }
 
-  first = RangePredictor.calibrate(before, coverage, :per_group, shape)
-  second = RangePredictor.calibrate(after, coverage, :per_group, shape)
+  first = RangePredictor.calibrate(before, coverage, :per_group, shape, step)
+  second = RangePredictor.calibrate(after, coverage, :per_group, shape, step)
   is_same = first.predict(prediction, group, spread) == second.predict(prediction, group, spread)
   prove every side: Side {
     if is_unchanged and shape.has(side) {
@@ -390,19 +396,21 @@ pub fn enough_left_out_labels_are_covered(
   covered
 }
 
-// The same promise for ranges, in every shape and with any spreads.
+// The same promise for ranges, in every shape and with any spreads or step.
 pub fn enough_left_out_outcomes_are_covered(
   examples: [NumberExample],
   coverage: Coverage,
   grouping: Grouping,
   group: Text,
   shape: Shape = :symmetric,
+  step: Step? = none,
 ) -> Int {
   spec peers = examples.filter(e => grouping == :pooled or e.group == group)
   claim if succeeds { result * full_units >= peers.size * coverage.units }
   claim if succeeds { result <= peers.size }
 
-  (count, below, above) = few_left_out_outcomes_miss(examples, coverage, grouping, group, shape)
+  (count, below, above) =
+    few_left_out_outcomes_miss(examples, coverage, grouping, group, shape, step)
   count - below - above
 }
 
@@ -414,6 +422,7 @@ pub fn few_left_out_outcomes_miss(
   grouping: Grouping,
   group: Text,
   shape: Shape,
+  step: Step? = none,
 ) -> (Size, Size, Size) {
   spec peers = examples.filter(e => grouping == :pooled or e.group == group)
   spec allowed = peers.size * (full_units - coverage.units)
@@ -447,7 +456,7 @@ pub fn few_left_out_outcomes_miss(
 
     if grouping == :per_group and new.group != group { continue }
     count += 1
-    (is_below, is_above) = left_out_miss(examples, at, coverage, grouping, group, shape)
+    (is_below, is_above) = left_out_miss(examples, at, coverage, grouping, group, shape, step)
     if is_below { below += 1 }
     if is_above { above += 1 }
   }
@@ -463,6 +472,7 @@ fn left_out_miss(
   grouping: Grouping,
   group: Text,
   shape: Shape,
+  step: Step?,
 ) -> (Bool, Bool) {
   proved require 0 <= at < examples.size, grouping == :pooled or examples[at].group == group
   spec e = examples[at]
@@ -486,7 +496,7 @@ fn left_out_miss(
   new = examples[at]
   _ = RangePredictor.calibrate([new], coverage, grouping, shape)  // This checks its score.
   predictor =
-    RangePredictor.calibrate(examples[..at] + examples[at + 1..], coverage, grouping, shape)
+    RangePredictor.calibrate(examples[..at] + examples[at + 1..], coverage, grouping, shape, step)
   range = predictor.predict(new.prediction, group, new.spread)
   prove every side: Side {
     if shape.has(side) {
@@ -507,6 +517,10 @@ fn left_out_miss(
   }
 
   proof sides_make_the_range(predictor, NumberExample { ..new, group })
+  proof a_step_only_widens(
+    predictor.unrounded_range(new.prediction, group, new.spread),
+    predictor.multiples,
+  )
   is_below = not (range.low <= new.outcome)
   (is_below, not is_below and not (new.outcome <= range.high))
 }
@@ -520,12 +534,14 @@ pub fn a_forgotten_spread_never_gets_a_range(
   group: Text,
   shape: Shape,
   spread: F64?,
+  step: Step? = none,
 ) -> Range {
   claim if succeeds {
     every e in examples { (e.spread is none) == (spread is none) }
   }
 
-  RangePredictor.calibrate(examples, coverage, grouping, shape).predict(prediction, group, spread)
+  RangePredictor.calibrate(examples, coverage, grouping, shape, step)
+    .predict(prediction, group, spread)
 }
 
 pub fn a_forgotten_spread_never_gets_an_audit(
@@ -534,13 +550,14 @@ pub fn a_forgotten_spread_never_gets_an_audit(
   grouping: Grouping,
   shape: Shape,
   later: [NumberExample],
+  step: Step? = none,
 ) -> Audit {
   spec all = examples + later
   claim if succeeds {
     all.all(e => e.spread is none) or all.all(e => e.spread is not none)
   }
 
-  RangePredictor.calibrate(examples, coverage, grouping, shape).audit(later)
+  RangePredictor.calibrate(examples, coverage, grouping, shape, step).audit(later)
 }
 
 // Says whether a number is accepted, but too large for the prover to follow its rounding.
@@ -557,12 +574,13 @@ pub fn ranges_never_panic(
   group: Text,
   shape: Shape = :symmetric,
   spread: F64? = none,
+  step: Step? = none,
 ) {
   require not examples.any(e => is_huge(e.prediction) or is_huge(e.outcome))
   require examples.all(e => e.spread is none)
   claim never panics
 
-  predictor = RangePredictor.calibrate(examples, coverage, grouping, shape)
+  predictor = RangePredictor.calibrate(examples, coverage, grouping, shape, step)
   _ = predictor.predict(prediction, group, spread)
   _ = predictor.audit(later)
 }

@@ -67,6 +67,18 @@ test "the laws of a range hold in every shape, with spreads" {
     == (shape == :lower_bound)
 }
 
+test "the laws of a range hold in every shape, with a step" {
+  shape = each(Shape.all)
+  step: Step = each(0.000001, 0.3, 1_000_000_000)
+  own = scaled_examples("a")
+  all = own + scaled_examples("b")
+  expect higher_coverage_never_shrinks_a_range(all, 0.1, 0.5, :pooled, 0.7, "", shape, 0.1, step)
+  expect too_few_examples_give_an_unbounded_range(own, 0.76, :pooled, 1.0, "", shape, 0.1, step)
+    .is_unbounded()
+  expect other_groups_never_change_a_range(own, all, 0.5, 3.0, "a", shape, 0.1, step)
+  expect enough_left_out_outcomes_are_covered(all, 0.5, :pooled, "", shape, step) >= 3
+}
+
 test "with no ties, each shape misses just as many left-out outcomes as it may" {
   examples =
     List.filled_by(10, i => NumberExample { prediction: 0.0, outcome: F64(i), spread: 49.0 })

@@ -35,7 +35,11 @@ Range is Shown {
 // Turns a model's predictions into ranges. It keeps none of the examples. `has_spreads` is none
 // if there weren't any. Every range is then unbounded, with or without a spread. `multiples` is
 // none if there's no step.
-pub type RangePredictor { cutoffs: ShapeCutoffs, has_spreads: Bool?, multiples: Multiples? }
+pub type RangePredictor {
+  cutoffs: ShapeCutoffs,
+  has_spreads: Bool?,
+  internal multiples: Multiples?,
+}
 
 // Learns how far off the model tends to be. It fails if a number is NaN or infinite, if a spread
 // isn't positive, or if only some of the examples have one. With a step, each range's ends are
@@ -55,6 +59,7 @@ pub fn RangePredictor.calibrate(
 
   claim if succeeds {
     result.shape() == shape
+      and identical(result.multiples, step.map(size => Multiples.new(size)))
       and (result.has_spreads is none) == examples.is_empty()
       and every e in examples { result.has_spreads == (e.spread is not none) }
   }

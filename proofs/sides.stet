@@ -43,6 +43,7 @@ proof fn higher_cutoffs_widen(
   spread: F64?,
 ) {
   require prediction.is_finite(), is_usable(spread), first.shape() == second.shape()
+  require identical(first.multiples, second.multiples)
   require every side: Side {
     if first.shape().has(side) {
       first.cutoff_on(side, group).score <= second.cutoff_on(side, group).score
@@ -65,6 +66,22 @@ proof fn higher_cutoffs_widen(
     first.cutoff_on(:upper, group).score,
     second.cutoff_on(:upper, group).score,
   )
+  a_step_keeps_order(
+    first.unrounded_range(prediction, group, spread),
+    second.unrounded_range(prediction, group, spread),
+    first.multiples,
+  )
+}
+
+proof fn a_step_keeps_order(narrow: Range, wide: Range, multiples: Multiples?) {
+  require wide.low <= narrow.low, narrow.high <= wide.high
+  claim wide.rounded_to(multiples).low <= narrow.rounded_to(multiples).low
+  claim narrow.rounded_to(multiples).high <= wide.rounded_to(multiples).high
+}
+
+proof fn a_step_only_widens(range: Range, multiples: Multiples?) {
+  claim range.low.is_nan() or range.rounded_to(multiples).low <= range.low
+  claim range.high.is_nan() or range.high <= range.rounded_to(multiples).high
 }
 
 proof fn infinite_cutoffs_rule_nothing_out(
@@ -83,6 +100,13 @@ proof fn infinite_cutoffs_rule_nothing_out(
   claim if are_infinite {
     range.low == -F64.infinity() and range.high == F64.infinity()
   }
+
+  unrounded = predictor.unrounded_range(prediction, group, spread)
+  prove if are_infinite {
+    unrounded.low == -F64.infinity() and unrounded.high == F64.infinity()
+  }
+
+  a_step_only_widens(unrounded, predictor.multiples)
 }
 
 proof fn higher_score_reaches(new: NumberExample, side: Side, small: F64, large: F64) {
@@ -119,11 +143,11 @@ proof fn side_decides(
   cutoff_decides(cutoff, scores, coverage, shape, score => is_within(new, side, score))
 }
 
-// An outcome is in its range just when each of the shape's cutoffs reaches it.
+// Before any step, an outcome is in its range just when each of the shape's cutoffs reaches it.
 proof fn sides_make_the_range(predictor: RangePredictor, new: NumberExample) {
   require new.is_valid()
 
-  spec range = predictor.range_for(new.prediction, new.group, new.spread)
+  spec range = predictor.unrounded_range(new.prediction, new.group, new.spread)
   spec lower = is_within(new, :lower, predictor.cutoff_on(:lower, new.group).score)
   spec upper = is_within(new, :upper, predictor.cutoff_on(:upper, new.group).score)
   claim match predictor.shape() {
