@@ -19,7 +19,8 @@ type StepCount = Int where -max_steps <= it <= max_steps
 // Floats that are `sparse_from` or more in size are further apart than the step, so each of them
 // counts as a multiple.
 pub type Multiples { step: Step, sparse_from: F64 }
-  claim 0.0 < @sparse_from <= to_float(i128(max_steps) * @step.units)
+  claim 0.0 < to_float(i128(max_steps / 2) * @step.units) <= @sparse_from
+  claim @sparse_from <= to_float(i128(max_steps) * @step.units)
 
 pub fn Multiples.new(step: Step) -> Multiples {
   claim result.step == step
@@ -34,7 +35,8 @@ pub fn Multiples.new(step: Step) -> Multiples {
     power *= 2
   }
 
-  proof floats_keep_order(million, power)
+  proof floats_keep_order(million, i128(step.units) * (1 << 52))
+  proof floats_keep_order(i128(step.units) * (1 << 52), power)
   proof floats_keep_order(power, i128(step.units) * max_steps)
   Multiples { step, sparse_from: to_float(power) }
 }
@@ -50,6 +52,7 @@ pub spec fn Multiples.has(self, number: F64) -> Bool {
 // Returns the largest multiple that's at most `number`. An infinity stays as it is.
 pub fn Multiples.round_down(self, number: F64) -> F64 {
   claim if not number.is_nan() { @has(result) and result <= number }
+  claim result.is_finite() == number.is_finite()
   claim every other: F64 {
     if @has(other) and other <= number { other <= result }
   }
@@ -91,6 +94,7 @@ pub fn Multiples.round_down(self, number: F64) -> F64 {
 // would give -0.0.
 pub fn Multiples.round_up(self, number: F64) -> F64 {
   claim if not number.is_nan() { @has(result) and number <= result }
+  claim result.is_finite() == number.is_finite()
   claim every other: F64 {
     if @has(other) and number <= other { result <= other }
   }

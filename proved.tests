@@ -79,6 +79,21 @@ test "the laws of a range hold in every shape, with a step" {
   expect enough_left_out_outcomes_are_covered(all, 0.5, :pooled, "", shape, step) >= 3
 }
 
+test "a step moves each end outward, and no cutoff" {
+  own = scaled_examples("")
+  expect a_step_moves_each_end_to_the_next_multiple(
+    own,
+    0.5,
+    :pooled,
+    0.25,
+    "",
+    :separate_ends,
+    0.5,
+    0.2,
+  ) == (Range { low: -0.25, high: 1.75 }, Range { low: -0.4, high: 1.8 })
+  expect a_step_never_changes_a_cutoff(own, each(0.5, 1), :pooled, "", each(Shape.all), 0.2)
+}
+
 test "with no ties, each shape misses just as many left-out outcomes as it may" {
   examples =
     List.filled_by(10, i => NumberExample { prediction: 0.0, outcome: F64(i), spread: 49.0 })

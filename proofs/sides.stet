@@ -43,16 +43,21 @@ proof fn higher_cutoffs_widen(
   spread: F64?,
 ) {
   require prediction.is_finite(), is_usable(spread), first.shape() == second.shape()
-  require identical(first.multiples, second.multiples)
   require every side: Side {
     if first.shape().has(side) {
       first.cutoff_on(side, group).score <= second.cutoff_on(side, group).score
     }
   }
 
-  spec narrow = first.range_for(prediction, group, spread)
-  spec wide = second.range_for(prediction, group, spread)
+  spec narrow = first.unrounded_range(prediction, group, spread)
+  spec wide = second.unrounded_range(prediction, group, spread)
   claim wide.low <= narrow.low and narrow.high <= wide.high
+  claim if identical(first.multiples, second.multiples) {
+    second.range_for(prediction, group, spread).low
+        <= first.range_for(prediction, group, spread).low
+      and first.range_for(prediction, group, spread).high
+        <= second.range_for(prediction, group, spread).high
+  }
 
   rounding_keeps_order(
     prediction,
@@ -71,17 +76,6 @@ proof fn higher_cutoffs_widen(
     second.unrounded_range(prediction, group, spread),
     first.multiples,
   )
-}
-
-proof fn a_step_keeps_order(narrow: Range, wide: Range, multiples: Multiples?) {
-  require wide.low <= narrow.low, narrow.high <= wide.high
-  claim wide.rounded_to(multiples).low <= narrow.rounded_to(multiples).low
-  claim narrow.rounded_to(multiples).high <= wide.rounded_to(multiples).high
-}
-
-proof fn a_step_only_widens(range: Range, multiples: Multiples?) {
-  claim range.low.is_nan() or range.rounded_to(multiples).low <= range.low
-  claim range.high.is_nan() or range.high <= range.rounded_to(multiples).high
 }
 
 proof fn infinite_cutoffs_rule_nothing_out(
