@@ -1,5 +1,7 @@
-// Tests every shape, with and without spreads, from outside and with only what a user can call.
-import conformal { Coverage, Grouping, NumberExample, Range, RangePredictor, Shape, Share, Tally }
+// Tests every shape, with and without spreads and steps, with only what a user can call.
+import conformal {
+  Coverage, Grouping, NumberExample, Range, RangePredictor, Shape, Share, Step, Tally,
+}
 
 type Percent = Int where 1 <= it <= 100
 
@@ -12,9 +14,12 @@ fn Row.group(self) -> Text {
   if @is_north { "north" } else { "south" }
 }
 
-fn Setup.calibrate(self, examples: [NumberExample]) -> RangePredictor {
+// Tenths often land on a multiple of these, or on the float beside one.
+const steps: List<Step?> = [none, 0.1, 2.5]
+
+fn Setup.calibrate(self, examples: [NumberExample], step: Step? = none) -> RangePredictor {
   coverage = Coverage(Share.units(Share(1).units / 100 * @percent))
-  RangePredictor.calibrate(examples, coverage, @grouping, @shape)
+  RangePredictor.calibrate(examples, coverage, @grouping, @shape, step)
 }
 
 // The numbers become tenths, which floats have to round.
@@ -35,12 +40,13 @@ test "the rows that are left out in turn miss no more than was allowed, on eithe
   rows: [Row],
   setup: Setup,
 ) {
+  step = each(steps)
   examples = rows.map(row => setup.in_tenths(row))
   for group in ["north", "south"] {
     var count = 0, below = 0, above = 0
     for at, new in examples {
       if setup.grouping == :per_group and new.group != group { continue }
-      range = range_for(new, setup.calibrate(examples[..at] + examples[at + 1..]))
+      range = range_for(new, setup.calibrate(examples[..at] + examples[at + 1..], step))
       count += 1
       below += Int(new.outcome < range.low)
       above += Int(new.outcome > range.high)
@@ -53,12 +59,13 @@ test "the rows that are left out in turn miss no more than was allowed, on eithe
 }
 
 test "a range's ends never cross" (past: [Row], new: Row, setup: Setup) {
-  range = range_for(setup.in_tenths(new), setup.calibrate(past.map(row => setup.in_tenths(row))))
+  predictor = setup.calibrate(past.map(row => setup.in_tenths(row)), each(steps))
+  range = range_for(setup.in_tenths(new), predictor)
   expect range.low <= range.high
 }
 
 test "an audit agrees with asking for each range" (past: [Row], later: [Row], setup: Setup) {
-  predictor = setup.calibrate(past.map(row => setup.in_tenths(row)))
+  predictor = setup.calibrate(past.map(row => setup.in_tenths(row)), each(steps))
   examples = later.map(row => setup.in_tenths(row))
   var expected = Map<Text, Tally>()
   for example in examples {
@@ -131,4 +138,16 @@ test "rounding moves an end by only a few floats" (past: [Row], row: Row, setup:
     few_floats = 8.0 * F64.epsilon() * (new.prediction.abs() + plain_end.abs())
     expect end == plain_end or (plain_end.is_finite() and (end - plain_end).abs() <= few_floats)
   }
+}
+
+test "where the arithmetic is exact, a step of a half gives the floor and the ceiling in halves" (
+  past: [Row],
+  row: Row,
+  setup: Setup,
+) {
+  examples = past.map(each => setup.exactly(each))
+  new = setup.exactly(row)
+  plain = setup.plain_range(examples, new)
+  expect range_for(new, setup.calibrate(examples, 0.5))
+    == Range { low: (2.0 * plain.low).floor() / 2.0, high: (2.0 * plain.high).ceil() / 2.0 }
 }
