@@ -76,10 +76,36 @@ fn main() {
 - The held-out examples all have one or none has, and predictions and audits have to match them. Otherwise the call fails with `:missing_spread` or `:unexpected_spread`.
 - Dividing and multiplying by a spread both round up. That leaves an exact end as it is, and may widen another by a few floats.
 
+## Round numbers
+Give `calibrate` a `step`, such as 1 for minutes, 0.01 for cents or 1000 for house prices, and each finite end is a whole multiple of it. That works in every shape, with or without spreads, pooled or per group.
+
+```stet
+import stats/conformal { NumberExample, RangePredictor }
+
+fn main() {
+  held_out = [NumberExample { prediction: 30.0, outcome: 33.75 }]
+  exact = RangePredictor.calibrate(held_out, 0.5)
+  Console.print("{exact.predict(45.5)}")  // 41.75 to 49.25
+
+  minutes = RangePredictor.calibrate(held_out, 0.5, step: 1)
+  Console.print("{minutes.predict(45.5)}")  // 41 to 50
+
+  costs = [NumberExample { prediction: 0.0, outcome: 0.048 }]
+  cents = RangePredictor.calibrate(costs, 0.5, step: 0.01)
+  Console.print("{cents.predict(0.3)}")  // 0.25 to 0.35
+}
+```
+
+- **The low end goes down and the high end goes up,** even if the other multiple is nearer, so that you keep your coverage. A coarse step gives wider ranges, which may cover more than you asked for. Audits count and size the rounded ranges.
+- A `Step` is an exact decimal, above 0 and at most 1,000,000,000, with up to six places. Any other literal doesn't compile. For a step that's only known as the program runs, use `read_step(text)`.
+- A multiple is the float that you'd get by writing that decimal, so it prints as 0.35 and never as 0.35000000000000003 or -0. Where floats are further apart than the step, each counts as a multiple.
+- An end that's already a multiple stays where it is, but one that's just a float past it moves out to the next. With a step of 0.01, a high end of 0.1 + 0.2, which is 0.30000000000000004, becomes 0.31.
+- Predictions, outcomes, spreads and cutoffs aren't rounded.
+
 ## The calls
 | Call | What it does |
 |-|-|
-| `RangePredictor.calibrate(examples, coverage, grouping = :pooled, shape = :symmetric)` | Learns from a model that guesses a number. A score is the error, divided by the spread if there is one. |
+| `RangePredictor.calibrate(examples, coverage, grouping = :pooled, shape = :symmetric, step = none)` | Learns from a model that guesses a number. A score is the error, divided by the spread if there is one. |
 | `LabelPredictor.calibrate(examples, coverage, grouping = :pooled)` | Learns from a model that gives each label a weight, such as a probability, a logit or votes. A label is its position from 0, and a score is minus its weight. |
 | `predict(prediction, group = "", spread = none)` | Returns a `Range`, with `low`, `high`, `has(outcome)`, `width()` and `is_unbounded()`. Both ends are included. |
 | `predict(weights, group = "")` | Returns the labels that have enough weight, in rising order. There may be none. |
@@ -90,6 +116,7 @@ fn main() {
 | `rank(example_count, coverage, shape = :symmetric)` | Returns ⌈(example_count + 1) × coverage⌉. Separate ends take (1 + coverage) / 2 in place of the coverage. |
 | `examples_needed(coverage, shape = :symmetric)` | Returns the fewest that aren't too few, such as 19 for 0.95, or none for 1. |
 | `read_coverage(text)` | Reads a coverage such as "0.95", or returns none. A coverage is an exact decimal and not a float. |
+| `read_step(text)` | Reads a step such as "0.01", or returns none. `Step.of(decimal)` does the same for a `Millionths`, which is any decimal with six places. |
 
 `calibrate`, `audit` and `cutoff_of` fail with a `BadExample`, which has the first bad one's `index` and its `fault`. `predict` fails with just the `Fault`.
 
@@ -100,13 +127,14 @@ fn main() {
 - **Errors that are equal as decimals needn't tie as floats.** With a cutoff of 0.7, the range around 0.2 ends at 0.8999999999999999, and misses 0.9. The coverage still holds. If such ties matter, pass whole numbers, such as cents.
 
 ## What's proved
-These hold for every call that returns, in every shape and with any spreads unless they say otherwise. The laws that span several calls are in proved.stet.
+These hold for every call that returns, in every shape and with any spreads or step unless they say otherwise. The laws that span several calls are in proved.stet.
 - **The coverage holds.** Take any examples, leave each out in turn, and calibrate on the rest. At least the share that you asked for are in their range or set. With `:per_group`, that's so in each group. With separate ends, those below their range are at most half of the misses that you allowed, and so are those above.
 - The rank is exactly ⌈(n + 1) × coverage⌉, or ⌈(n + 1) × (1 + coverage) / 2⌉ for separate ends, and each cutoff is the score at that rank. `examples_needed` and `has_too_few_examples` are exact too.
 - With too few examples, the answer is an unbounded range or every label. `is_unbounded` is true just when a range runs from minus infinity to infinity.
 - With the same examples, higher coverage never shrinks a range or removes a label, even by rounding.
-- A finite outcome is outside its range just when, for one of the shape's cutoffs, at least that rank's number of held-out scores are too small to reach it at its own spread. A label is left out just when that many true labels had more weight.
+- With no step, a finite outcome is outside its range just when, for one of the shape's cutoffs, at least that rank's number of held-out scores are too small to reach it at its own spread. A label is left out just when that many true labels had more weight.
 - An error is the distance between the two floats, with its sign unless the shape is symmetric, or the very next float if that doesn't reach back to the outcome. So with enough examples and no spreads, a margin is at most one float more than the distance at the rank. With spreads, a score is the error divided by the spread, and a margin is the cutoff times the spread, or in each case the very next float.
+- With a step, each end is the closest multiple at or beyond the end that you'd get with none. So a step never loses an outcome that was covered, and an end that's a multiple or infinite stays where it is. A finite end stays finite, no end is -0, and no cutoff changes. Which floats are the multiples is only tested.
 - A set's labels are in rising order, and none is there twice.
 - With `:per_group`, all of that goes by the group's own examples, and no change to the other groups' examples changes its range or set.
 - An audit counts each example once overall and once in its group, and as covered just when `predict` would have covered it. It lists no other groups. An outcome is counted as below just when it's under its range's low end, and those below, above and covered add up to the count. Its sizes add up the widths, the distances to one-sided bounds or the numbers of labels that `predict` would have given, and `rate()` and `mean_size()` divide by the count.
@@ -122,10 +150,11 @@ These hold for every call that returns, in every shape and with any spreads unle
 ## What's checked on every call
 - Calibration checks that each example's error, rounded up by one float if need be, reaches back to its outcome, so that a repeat of the example at the cutoff isn't lost to rounding. It would panic otherwise. The proof of coverage for ranges relies on that check. It's proved to pass for numbers up to 1e59 in size, which is about the prover's limit. For larger ones that's only tested, at every scale of float.
 - With spreads, calibration also checks that each example's score, times its own spread, reaches back to its outcome. It would panic otherwise, and the proof of coverage relies on that check too. That it passes is only tested, at every scale of error and of spread.
-- A coverage is above 0 and at most 1, by its type.
+- A coverage is above 0 and at most 1, and a step is above 0 and at most 1,000,000,000, by their types.
 
 ## What's only tested
-- The defaults, which are `:pooled`, `:symmetric`, no spread and the group "".
+- The defaults, which are `:pooled`, `:symmetric`, no spread, no step and the group "".
 - That dividing or multiplying by a spread gives the smallest float that's at least the exact answer, and so that exact arithmetic gives exact ends.
+- That a multiple is the float that its decimal is read as, and that every float counts as one from just where floats get further apart than the step. The proofs take both from the code. They're tested against reading decimals, at every scale.
 - That a range's low end is never above its high end. If it were, the proofs would count an outcome between them only as below.
-- The order of an audit's groups, reading a coverage, and all printed text, including each fault's words.
+- The order of an audit's groups, reading a coverage or a step, and all printed text, including each fault's words.
