@@ -64,27 +64,23 @@ pub fn Multiples.round_down(self, number: F64) -> F64 {
 
   // The division rounds, and so does each multiple, so this guess may be a step or two off.
   var count = (number / F64(@step)).floor().to_int_clamped(-max_steps, max_steps - 1)
+
+  // The number is between the outermost multiples, so both loops stop.
   prove @nth(-max_steps) < number < @nth(max_steps)
   while @nth(count) > number {
-    invariant -max_steps <= count < max_steps
     decreases count + max_steps
 
     count -= 1
   }
 
   while @nth(count + 1) <= number {
-    invariant -max_steps <= count < max_steps and @nth(count) <= number
     decreases max_steps - count
 
     count += 1
   }
 
   prove every other: StepCount { @nth(other) <= @nth(count) or number < @nth(other) } by {
-    if other <= count {
-      multiples_keep_order(self, other, count)
-    } else {
-      multiples_keep_order(self, count + 1, other)
-    }
+    if other > count { multiples_keep_order(self, count + 1, other) }
   }
 
   max(@nth(count), -@sparse_from)
@@ -104,8 +100,6 @@ pub fn Multiples.round_up(self, number: F64) -> F64 {
   below = @round_down(-number)
   prove every other: F64 {
     if @has(other) { @has(-other) }
-  } by {
-    negatives_are_multiples(self, other)
   }
 
   proof negatives_are_multiples(self, below)

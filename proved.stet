@@ -517,10 +517,6 @@ fn left_out_miss(
   }
 
   proof sides_make_the_range(predictor, NumberExample { ..new, group })
-  proof a_step_only_widens(
-    predictor.unrounded_range(new.prediction, group, new.spread),
-    predictor.multiples,
-  )
   is_below = not (range.low <= new.outcome)
   (is_below, not is_below and not (new.outcome <= range.high))
 }

@@ -23,7 +23,6 @@ proof fn sizes_keep_order(small: Count, large: Count) {
   if large > (1 << 33) * million {
     first = divide_to_odd(max(small, (1 << 33) * million))
     second = divide_to_odd(large)
-    prove 1 << 55 <= first <= second <= 1 << 106
     mixed_numbers_keep_order(
       Int(first / max_exact),
       Int(first % max_exact),
@@ -31,16 +30,13 @@ proof fn sizes_keep_order(small: Count, large: Count) {
       Int(second % max_exact),
     )
     if small <= (1 << 33) * million {
+      // The two ways of dividing meet at 2^33, which is 4 × 2^31.
       mixed_numbers_keep_order(4, 0, Int(second / max_exact), Int(second % max_exact))
       prove size_to_float(small) <= 8589934592.0
-      prove 8589934592.0 <= size_to_float(large)
     } else {
-      prove first == divide_to_odd(small)
       low = mixed_number(Int(first / max_exact), Int(first % max_exact))
       high = mixed_number(Int(second / max_exact), Int(second % max_exact))
       scaling_keeps_order(low, high)
-      prove size_to_float(small) == low * F64(1 << 31)
-      prove size_to_float(large) == high * F64(1 << 31)
     }
   }
 }
@@ -51,7 +47,6 @@ proof fn mixed_numbers_keep_order(whole: Int, part: Int, next_whole: Int, next_p
   claim mixed_number(whole, part) <= mixed_number(next_whole, next_part)
 
   if whole < next_whole {
-    prove 0.0 <= F64(part) / F64(max_exact) <= 1.0
     prove F64(whole) + 1.0 <= F64(next_whole)
     prove mixed_number(whole, part) <= F64(next_whole)
     prove F64(next_whole) <= mixed_number(next_whole, next_part)

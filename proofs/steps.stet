@@ -49,6 +49,5 @@ proof fn same_scores_give_same_cutoffs(
       coverage,
       shape,
     )
-    prove first.cutoff_on(side, group).rank == second.cutoff_on(side, group).rank
   }
 }
