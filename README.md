@@ -128,33 +128,33 @@ fn main() {
 
 ## What's proved
 These hold for every call that returns, in every shape and with any spreads or step unless they say otherwise. The laws that span several calls are in proved.stet.
-- **The coverage holds.** Take any examples, leave each out in turn, and calibrate on the rest. At least the share that you asked for are in their range or set. With `:per_group`, that's so in each group. With separate ends, those below their range are at most half of the misses that you allowed, and so are those above.
-- The rank is exactly ⌈(n + 1) × coverage⌉, or ⌈(n + 1) × (1 + coverage) / 2⌉ for separate ends, and each cutoff is the score at that rank. `examples_needed` and `has_too_few_examples` are exact too.
-- With too few examples, the answer is an unbounded range or every label. `is_unbounded` is true just when a range runs from minus infinity to infinity.
-- With the same examples, higher coverage never shrinks a range or removes a label, even by rounding.
-- With no step, a finite outcome is outside its range just when, for one of the shape's cutoffs, at least that rank's number of held-out scores are too small to reach it at its own spread. A label is left out just when that many true labels had more weight.
-- An error is the distance between the two floats, with its sign unless the shape is symmetric, or the very next float if that doesn't reach back to the outcome. So with enough examples and no spreads, a margin is at most one float more than the distance at the rank. With spreads, a score is the error divided by the spread, and a margin is the cutoff times the spread, or in each case the very next float.
-- With a step, each end is the closest multiple at or beyond the end that you'd get with none. So a step never loses an outcome that was covered, and an end that's a multiple or infinite stays where it is. A finite end stays finite, no end is -0, and no cutoff changes. Which floats are the multiples is only tested.
-- A set's labels are in rising order, and none is there twice.
-- With `:per_group`, all of that goes by the group's own examples, and no change to the other groups' examples changes its range or set.
-- An audit counts each example once overall and once in its group, and as covered just when `predict` would have covered it. It lists no other groups. An outcome is counted as below just when it's under its range's low end, and those below, above and covered add up to the count. Its sizes add up the widths, the distances to one-sided bounds or the numbers of labels that `predict` would have given, and `rate()` and `mean_size()` divide by the count.
-- A forgotten spread never gets a range or an audit: the held-out examples and the new ones all have one, or none has.
-- `calibrate`, `predict` and `audit` refuse such a mix, a NaN, an infinite prediction or outcome, a spread that's zero, negative or infinite, and a true label that has no weight. `cutoff_of` refuses a NaN. They refuse nothing else, and a failure names the first bad example and its fault.
+- **The coverage holds.** Take any examples, leave each out in turn, and calibrate on the rest. At least the share that you asked for are in their range or set. With separate ends, neither side takes more than half of the misses that you allowed.
+- **The rank is exact.** With n examples it's ⌈(n + 1) × coverage⌉, or ⌈(n + 1) × (1 + coverage) / 2⌉ for separate ends, and each cutoff is the score at that rank. `examples_needed` and `has_too_few_examples` are exact too.
+- **Too few examples give an unbounded range or every label.** `is_unbounded` is true just when a range runs from minus infinity to infinity.
+- **Higher coverage never shrinks a range or removes a label,** given the same examples.
+- **With `:per_group`, each group stands alone.** These rules hold in each group, by its own examples. Other groups' examples never change its range or set.
+- **Only an outlier misses.** A label is left out just when enough held-out true labels had more weight. With no step, a finite outcome misses its range just when, on one side, enough held-out scores would each be too small a cutoff to cover it. "Enough" means at least as many as the rank.
+- **A range isn't padded.** Before any step, an end is the prediction plus or minus its cutoff, which is first multiplied by the spread if there is one. Working out an error, dividing by a spread and multiplying by one each give the usual float answer, or the next float up.
+- **A step never loses a covered outcome.** Each end moves outward to the closest multiple, and stays where it is if it's a multiple or infinite. A finite end stays finite, no end is -0, and no cutoff changes. That those multiples are the round decimals that you asked for is only tested.
+- **A set's labels are in rising order,** and none is there twice.
+- **An audit counts what `predict` would have told you.** It counts each example once overall and once in its group, and lists no other groups. It adds up the sizes of those ranges or sets, and `rate()` and `mean_size()` divide by the count. For ranges, `below` counts the outcomes under the low end, and `below`, `above` and `covered` add up to the count.
+- **A forgotten spread never gets a range or an audit.** The held-out examples and the new ones all have one, or none has.
+- **Bad input is refused, and nothing else is.** For `calibrate`, `predict` and `audit`, that's a NaN, an infinite prediction or outcome, a spread that's forgotten, zero, negative or infinite, or a true label that isn't a position in its weights. For `cutoff_of`, it's a NaN. A failure names the first bad example and its fault, but if only some have spreads, which kind counts as bad is only tested.
 
-`calibrate`, `predict`, `audit` and `cutoff_of` never panic. For calibrating ranges, that's proved as long as there are no spreads, and no finite held-out prediction or outcome is above 1e59 in size. No index, sum or division in the package can panic, whatever the numbers. Neither covers running out of memory.
+`predict`, `audit`, `cutoff_of` and calibrating label sets are proved never to panic. For calibrating ranges, that's proved only with no spreads, and with held-out predictions and outcomes of at most 1e59 in size. No index, sum or division in the package can panic, whatever the numbers. None of that covers running out of memory.
 
 ### Where the proofs stop
 - They count examples, and don't speak of chance. The share that's covered when left out is a new example's chance only if it's drawn like the held-out ones, which is up to you.
 - They go by float arithmetic. They say which floats are subtracted, added, multiplied or divided, but not how far that is from the exact answer.
 
 ## What's checked on every call
-- Calibration checks that each example's error, rounded up by one float if need be, reaches back to its outcome, so that a repeat of the example at the cutoff isn't lost to rounding. It would panic otherwise. The proof of coverage for ranges relies on that check. It's proved to pass for numbers up to 1e59 in size, which is about the prover's limit. For larger ones that's only tested, at every scale of float.
-- With spreads, calibration also checks that each example's score, times its own spread, reaches back to its outcome. It would panic otherwise, and the proof of coverage relies on that check too. That it passes is only tested, at every scale of error and of spread.
-- A coverage is above 0 and at most 1, and a step is above 0 and at most 1,000,000,000, by their types.
+- Calibrating ranges checks that each held-out example would be in its own range if its score were the cutoff, and panics if rounding has lost it. The proof of coverage relies on that check. With spreads or with numbers above 1e59 in size, that it passes is only tested, at every scale of float.
+- A coverage is above 0 and at most 1, and a step is above 0 and at most 1,000,000,000. Any other literal doesn't compile, but passing a computed decimal that's out of range panics. `read_coverage`, `read_step`, `Coverage.of` and `Step.of` return none instead.
 
 ## What's only tested
 - The defaults, which are `:pooled`, `:symmetric`, no spread, no step and the group "".
 - That dividing or multiplying by a spread gives the smallest float that's at least the exact answer, and so that exact arithmetic gives exact ends.
-- That a multiple is the float that its decimal is read as, and that every float counts as one from just where floats get further apart than the step. The proofs take both from the code. They're tested against reading decimals, at every scale.
+- Which floats are a step's multiples: those that you'd get by writing their decimals, and every float where floats are further apart than the step. That's tested at every scale.
+- That the first example decides whether the rest should have spreads.
 - That a range's low end is never above its high end. If it were, the proofs would count an outcome between them only as below.
 - The order of an audit's groups, reading a coverage or a step, and all printed text, including each fault's words.
