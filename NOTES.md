@@ -1,9 +1,7 @@
 # Notes
 
 ## Open questions about the spec
-- Which of its two multiples does an end go to? The ticket on steps doesn't say, and its cases fit
-  both the nearer one and the outer one. It's the outer one, since the nearer would break rule 2:
-  with a step of 1, 41.75 to 48.25 gets 41 to 49, and not 42 to 48.
+None.
 
 ## Rules that must always hold
 1. The cutoff's rank is exact. With n examples it's ⌈(n + 1) × coverage⌉, or with separate ends
@@ -11,7 +9,9 @@
 2. I get the coverage that I asked for, in every shape and with any spreads or step: an outcome
    that's no more wrong than the cutoff is in its range or set, even at a tie and at any scale. That
    goes by the exact distance between the floats, and not between the decimals that they were
-   written as. With separate ends, neither side takes more than half of the misses that I allowed.
+   written as. A tie means a tie with the cutoff: an outcome that's exactly as far off as a held-out
+   one, but from another prediction, may miss by rounding. With separate ends, neither side takes
+   more than half of the misses that I allowed.
 3. With too few examples, I get an unbounded range or every label, and never a guess.
 4. Asking for higher coverage never shrinks a range or removes a label.
 5. When I ask for groups, my group's answers depend only on my group's examples.
@@ -33,6 +33,9 @@
 ## Other rules
 - Coverage is above 0 and at most 1, with up to 18 decimal places. A coverage of 1 always has too
   few examples.
+- Ends go outward to the step, so float noise may cost a whole step. With no spreads, passing whole
+  cents in place of dollars avoids that.
+- An end with more digits than a float holds may not print as its multiple's decimal.
 - At the power of two where floats get further apart than the step, the gap on one side is still
   within it. That float counts as a multiple too, and so does its negative.
 - Groups are compared by their exact text, so "North" and "north" are two groups. An example or a
@@ -51,7 +54,8 @@
   Its mean size has two decimal places, or more if it takes more to show two significant digits.
   Sizes that overflow print as "unbounded", just as an unbounded range's does.
 - A weight may be infinite, as the logarithm of 0 is, and examples may differ in how many weights
-  they have.
+  they have. That number isn't checked against the held-out examples, so a model whose labels have
+  changed needs calibrating again.
 - An error, a score, a margin, an end or a size of a range, or an audit's total size that's too
   large for a float becomes infinite. But a negative error, score or margin stops at the lowest
   finite float, and a positive score or margin that's too small for a float becomes the smallest

@@ -98,8 +98,8 @@ fn main() {
 
 - **The low end goes down and the high end goes up,** even if the other multiple is nearer, so that you keep your coverage. A coarse step gives wider ranges, which may cover more than you asked for. Audits count and size the rounded ranges.
 - A `Step` is an exact decimal, above 0 and at most 1,000,000,000, with up to six places. Any other literal doesn't compile. For a step that's only known as the program runs, use `read_step(text)`.
-- A multiple is the float that you'd get by writing that decimal, so it prints as 0.35 and never as 0.35000000000000003 or -0. Where floats are further apart than the step, each counts as a multiple.
-- An end that's already a multiple stays where it is, but one that's just a float past it moves out to the next. With a step of 0.01, a high end of 0.1 + 0.2, which is 0.30000000000000004, becomes 0.31.
+- A multiple is the float that you'd get by writing that decimal, so it prints as 0.35 and never as 0.35000000000000003 or -0. Where floats are further apart than the step, each counts as a multiple. An end with more digits than a float holds may not print as its multiple's decimal: 1000000000000000.25 prints as 1000000000000000.2.
+- An end that's already a multiple stays where it is, but one that's just a float past it moves out to the next. With a step of 0.01, a high end of 0.1 + 0.2, which is 0.30000000000000004, becomes 0.31. So **float noise may cost a whole step:** with prices in dollars and a step of 0.01, about three ranges in ten were too wide. With no spreads, passing whole cents avoids it.
 - Predictions, outcomes, spreads and cutoffs aren't rounded.
 
 ## The calls
@@ -125,6 +125,8 @@ fn main() {
 - **It's an average** over both the held-out and the new data, so an audit lands a little above or below it by chance. At 90%, with 1,000 examples of each, it usually lands within three points.
 - **With `:pooled` it's also an average over the groups.** With `:per_group` it holds in each, and each needs enough examples of its own.
 - **Errors that are equal as decimals needn't tie as floats.** With a cutoff of 0.7, the range around 0.2 ends at 0.8999999999999999, and misses 0.9. The coverage still holds. If such ties matter, pass whole numbers, such as cents.
+- **A tie means a tie with the cutoff.** An outcome that's exactly as far off as a held-out one, but from another prediction, may miss by rounding. Calibrated on a prediction of 0.1 whose outcome was 1.1, the range around 1.1 starts at 0.10000000000000009, and misses 0.1.
+- **Calibrate again if a model's labels change.** The number of weights isn't checked against the held-out examples, so a label that's added or dropped goes unnoticed.
 
 ## What's proved
 These hold for every call that returns, in every shape and with any spreads or step unless they say otherwise. The laws that span several calls are in proved.stet.
