@@ -29,6 +29,8 @@ None.
     decimal, and zero is never -0. Where floats are further apart than the step, each is a multiple.
 11. A step changes only a range's finite ends, and so what an audit counts and sizes. Cutoffs, ranks
     and the examples needed don't depend on it.
+12. If I make my step as README.md says, a bad one never gets me a range. Handing a refusal straight
+    to calibration doesn't compile, and I can handle it with no panic.
 
 ## Other rules
 - Coverage is above 0 and at most 1, with up to 18 decimal places. A coverage of 1 always has too

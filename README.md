@@ -97,10 +97,34 @@ fn main() {
 ```
 
 - **The low end goes down and the high end goes up,** even if the other multiple is nearer, so that you keep your coverage. A coarse step gives wider ranges, which may cover more than you asked for. Audits count and size the rounded ranges.
-- A `Step` is an exact decimal, above 0 and at most 1,000,000,000, with up to six places. Any other literal doesn't compile. For a step that's only known as the program runs, use `read_step(text)`.
+- A `Step` is an exact decimal, above 0 and at most 1,000,000,000, with up to six places. Any other literal doesn't compile.
 - A multiple is the float that you'd get by writing that decimal, so it prints as 0.35 and never as 0.35000000000000003 or -0. Where floats are further apart than the step, each counts as a multiple. An end with more digits than a float holds may not print as its multiple's decimal: 1000000000000000.25 prints as 1000000000000000.2.
 - An end that's already a multiple stays where it is, but one that's just a float past it moves out to the next. With a step of 0.01, a high end of 0.1 + 0.2, which is 0.30000000000000004, becomes 0.31. So **float noise may cost a whole step:** with prices in dollars and a step of 0.01, about three ranges in ten were too wide. With no spreads, passing whole cents avoids it.
 - Predictions, outcomes, spreads and cutoffs aren't rounded.
+
+### A step that's only known as the program runs
+Use `read_step(text)` or `Step.of(decimal)`. Each returns none for a bad step, and handing that straight to `calibrate` doesn't compile, so say what should happen:
+
+```stet
+import stats/conformal { NumberExample, RangePredictor, read_step }
+
+fn main() {
+  held_out = [NumberExample { prediction: 30.0, outcome: 33.75 }]
+  for setting in ["1", "1,000"] {
+    step = read_step(setting) else {
+      Console.print("{setting} isn't a step")  // 1,000 isn't a step
+      continue
+    }
+
+    minutes = RangePredictor.calibrate(held_out, 0.5, step: step)
+    Console.print("{minutes.predict(45.5)}")  // 41 to 50
+  }
+}
+```
+
+- If there may be no step, keep it in a `StepChoice`, which takes a step or none, as in `var step: StepChoice = none`. A `Step?` won't do, since its none may be a refusal.
+- **Don't write `read_step(text) else none`,** or the same with `Step.of`. That compiles, and turns a bad step into no step.
+- **Don't pass an unchecked decimal, or `setting.map(read_step)`.** Those compile too, and panic if the step is bad.
 
 ## The calls
 | Call | What it does |
@@ -143,7 +167,7 @@ These hold for every call that returns, in every shape and with any spreads or s
 - **A forgotten spread never gets a range or an audit.** The held-out examples and the new ones all have one, or none has.
 - **Bad input is refused, and nothing else is.** For `calibrate`, `predict` and `audit`, that's a NaN, an infinite prediction or outcome, a spread that's forgotten, zero, negative or infinite, or a true label that isn't a position in its weights. For `cutoff_of`, it's a NaN. A failure names the first bad example and its fault, but if only some have spreads, which kind counts as bad is only tested.
 
-`predict`, `audit`, `cutoff_of` and calibrating label sets are proved never to panic. For calibrating ranges, that's proved only with no spreads, and with held-out predictions and outcomes of at most 1e59 in size. No index, sum or division in the package can panic, whatever the numbers. None of that covers running out of memory.
+`predict`, `audit`, `cutoff_of` and calibrating label sets are proved never to panic. For calibrating ranges, that's proved only with a good step or none, no spreads, and held-out predictions and outcomes of at most 1e59 in size. No index, sum or division in the package can panic, whatever the numbers. None of that covers running out of memory.
 
 ### Where the proofs stop
 - They count examples, and don't speak of chance. The share that's covered when left out is a new example's chance only if it's drawn like the held-out ones, which is up to you.
@@ -152,11 +176,13 @@ These hold for every call that returns, in every shape and with any spreads or s
 ## What's checked on every call
 - Calibrating ranges checks that each held-out example would be in its own range if its score were the cutoff, and panics if rounding has lost it. The proof of coverage relies on that check. With spreads or with numbers above 1e59 in size, that it passes is only tested, at every scale of float.
 - A coverage is above 0 and at most 1, and a step is above 0 and at most 1,000,000,000. Any other literal doesn't compile, but passing a computed decimal that's out of range panics. `read_coverage`, `read_step`, `Coverage.of` and `Step.of` return none instead.
+- A step that was refused inside an optional, as by `setting.map(read_step)`, makes `calibrate` panic.
 
 ## What's only tested
 - The defaults, which are `:pooled`, `:symmetric`, no spread, no step and the group "".
 - That dividing or multiplying by a spread gives the smallest float that's at least the exact answer, and so that exact arithmetic gives exact ends.
 - Which floats are a step's multiples: those that you'd get by writing their decimals, and every float where floats are further apart than the step. That's tested at every scale.
+- That a program which hands on what `read_step` or `Step.of` returns, without handling a refusal, doesn't compile.
 - That the first example decides whether the rest should have spreads.
 - That a range's low end is never above its high end. If it were, the proofs would count an outcome between them only as below.
 - The order of an audit's groups, reading a coverage or a step, and all printed text, including each fault's words.

@@ -2,7 +2,8 @@
 // This isn't a `pub module`, so the package's users can't import it.
 import ./conformal {
   Audit, Coverage, Grouping, LabelExample, LabelPredictor, NumberExample, Range, RangePredictor,
-  Cutoff, Shape, Side, Step, cutoff_of, is_cutoff, is_shape_cutoff, is_usable, margin_for,
+  Cutoff, Shape, Side, Step, StepChoice, cutoff_of, is_cutoff, is_shape_cutoff, is_usable,
+  margin_for,
 }
 import ./multiples { Multiples }
 import ./rounding { multiplying_up_keeps_order }
@@ -21,7 +22,7 @@ pub fn higher_coverage_never_shrinks_a_range(
   group: Text,
   shape: Shape = :symmetric,
   spread: F64? = none,
-  step: Step? = none,
+  step: StepChoice = none,
 ) -> Bool {
   require lower <= higher
   claim if succeeds { result }
@@ -87,7 +88,7 @@ pub fn too_few_examples_give_an_unbounded_range(
   group: Text,
   shape: Shape = :symmetric,
   spread: F64? = none,
-  step: Step? = none,
+  step: StepChoice = none,
 ) -> Range {
   spec count = examples.count(e => grouping == :pooled or e.group == group)
   claim if succeeds and are_too_few(count, coverage, shape) {
@@ -252,7 +253,7 @@ pub fn no_narrower_margin_would_do(
   margin: F64,
   group: Text,
   shape: Shape = :symmetric,
-  step: Step? = none,
+  step: StepChoice = none,
 ) -> RangePredictor {
   require examples.all(e => e.spread is none)
   spec peers = examples.filter(e => grouping == :pooled or e.group == group)
@@ -300,7 +301,7 @@ pub fn other_groups_never_change_a_range(
   group: Text,
   shape: Shape = :symmetric,
   spread: F64? = none,
-  step: Step? = none,
+  step: StepChoice = none,
 ) -> Bool {
   spec own = before.filter(e => e.group == group)
   spec is_unchanged = identical(own, after.filter(e => e.group == group))
@@ -403,7 +404,7 @@ pub fn enough_left_out_outcomes_are_covered(
   grouping: Grouping,
   group: Text,
   shape: Shape = :symmetric,
-  step: Step? = none,
+  step: StepChoice = none,
 ) -> Int {
   spec peers = examples.filter(e => grouping == :pooled or e.group == group)
   claim if succeeds { result * full_units >= peers.size * coverage.units }
@@ -422,7 +423,7 @@ pub fn few_left_out_outcomes_miss(
   grouping: Grouping,
   group: Text,
   shape: Shape,
-  step: Step? = none,
+  step: StepChoice = none,
 ) -> (Size, Size, Size) {
   spec peers = examples.filter(e => grouping == :pooled or e.group == group)
   spec allowed = peers.size * (full_units - coverage.units)
@@ -472,7 +473,7 @@ fn left_out_miss(
   grouping: Grouping,
   group: Text,
   shape: Shape,
-  step: Step?,
+  step: StepChoice,
 ) -> (Bool, Bool) {
   proved require 0 <= at < examples.size, grouping == :pooled or examples[at].group == group
   spec e = examples[at]
@@ -600,7 +601,7 @@ pub fn a_forgotten_spread_never_gets_a_range(
   group: Text,
   shape: Shape,
   spread: F64?,
-  step: Step? = none,
+  step: StepChoice = none,
 ) -> Range {
   claim if succeeds {
     every e in examples { (e.spread is none) == (spread is none) }
@@ -616,7 +617,7 @@ pub fn a_forgotten_spread_never_gets_an_audit(
   grouping: Grouping,
   shape: Shape,
   later: [NumberExample],
-  step: Step? = none,
+  step: StepChoice = none,
 ) -> Audit {
   spec all = examples + later
   claim if succeeds {
@@ -640,10 +641,10 @@ pub fn ranges_never_panic(
   group: Text,
   shape: Shape = :symmetric,
   spread: F64? = none,
-  step: Step? = none,
+  step: StepChoice = none,
 ) {
   require not examples.any(e => is_huge(e.prediction) or is_huge(e.outcome))
-  require examples.all(e => e.spread is none)
+  require examples.all(e => e.spread is none), step is not some(none)
   claim never panics
 
   predictor = RangePredictor.calibrate(examples, coverage, grouping, shape, step)

@@ -49,8 +49,11 @@ pub fn RangePredictor.calibrate(
   coverage: Coverage,
   grouping: Grouping = :pooled,
   shape: Shape = :symmetric,
-  step: Step? = none,
+  step: StepChoice = none,
 ) -> RangePredictor fails BadExample {
+  // `setting.map(read_step)` gives this for a bad text, and it mustn't pass for no step.
+  require step is not some(none)
+
   spec is_unmixed = examples.all(e => e.spread is none) or examples.all(e => e.spread is not none)
   claim succeeds == (examples.all(e => e.is_valid()) and is_unmixed)
   claim if fails bad {
@@ -59,7 +62,8 @@ pub fn RangePredictor.calibrate(
 
   claim if succeeds {
     result.shape() == shape
-      and identical(result.multiples, step.map(size => Multiples.new(size)))
+      and (result.multiples is none) == (step is none)
+      and identical(result.multiples, (step else none).map(size => Multiples.new(size)))
       and (result.has_spreads is none) == examples.is_empty()
       and every e in examples { result.has_spreads == (e.spread is not none) }
   }
@@ -95,7 +99,7 @@ pub fn RangePredictor.calibrate(
   RangePredictor {
     cutoffs: ShapeCutoffs.pick(examples, coverage, grouping, shape),
     has_spreads: if examples.is_empty() { none } else { has_spreads },
-    multiples: step.map(Multiples.new),
+    multiples: if step is some(some(size)) { Multiples.new(size) } else { none },
   }
 }
 

@@ -9,6 +9,10 @@ pub type Millionths = multiples.Millionths
 // most 1,000,000,000.
 pub type Step = multiples.Step
 
+// A step, or none to leave the ends unrounded. It's optional twice so that a `Step?`, whose none
+// may be a refusal from `read_step` or `Step.of`, doesn't compile in its place.
+pub type StepChoice = Step??
+
 // Reads a step such as "0.01". Returns none unless it's above 0 and at most 1,000,000,000, with up
 // to six decimal places.
 pub fn read_step(text: Str) -> Step? { Step.of(try Millionths.read(text)) }

@@ -44,6 +44,10 @@ expect_step "read_step(\"1\") $handler" '^41 to 50$'
 expect_step "Step.of(computed(\"0\")) $handler" '^bad step$'
 expect_step "Step.of(computed(\"1\")) $handler" '^41 to 50$'
 
+# This slip compiles, so calibration has to stop it.
+expect_step 'some("1,000").map(read_step)' '^stopped: .*calibrate: require step'
+expect_step 'some("1").map(read_step)' '^41 to 50$'
+
 # These steps skip both of those calls.
 expect_step '1' '^41 to 50$'
 expect_step 'none' '^41.75 to 49.25$'

@@ -1,6 +1,6 @@
 // Tests every shape, with and without spreads and steps, with only what a user can call.
 import conformal {
-  Coverage, Grouping, NumberExample, Range, RangePredictor, Shape, Share, Step, Tally,
+  Coverage, Grouping, NumberExample, Range, RangePredictor, Shape, Share, StepChoice, Tally,
 }
 
 type Percent = Int where 1 <= it <= 100
@@ -15,9 +15,9 @@ fn Row.group(self) -> Text {
 }
 
 // Tenths often land on a multiple of these, or on the float beside one.
-const steps: List<Step?> = [none, 0.1, 2.5]
+const steps: List<StepChoice> = [none, 0.1, 2.5]
 
-fn Setup.calibrate(self, examples: [NumberExample], step: Step? = none) -> RangePredictor {
+fn Setup.calibrate(self, examples: [NumberExample], step: StepChoice = none) -> RangePredictor {
   coverage = Coverage(Share.units(Share(1).units / 100 * @percent))
   RangePredictor.calibrate(examples, coverage, @grouping, @shape, step)
 }
