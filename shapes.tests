@@ -84,15 +84,26 @@ test "an audit of separate ends counts the misses on each side, and prints as an
   expect "{tally}" == "2 of 5 covered (40.0%), mean size 13.00"
 }
 
-test "a one-sided range's size is the distance to its bound, on whichever side that is" {
+test "a one-sided range's size is negative if it leaves out its prediction" {
   upper = later_trips(0.8, :upper_bound)
   expect (upper.covered, upper.below, upper.above) == (3, 0, 2) and upper.mean_size() == 12.0
 
   lower = later_trips(0.5, :lower_bound)
-  expect (lower.covered, lower.below, lower.above) == (3, 2, 0) and lower.mean_size() == 2.0
+  expect (lower.covered, lower.below, lower.above) == (3, 2, 0) and lower.mean_size() == -2.0
 
-  expect later_trips(0.1, :upper_bound).mean_size() == 2.0
+  expect later_trips(0.1, :upper_bound).mean_size() == -2.0
   expect later_trips(0.8, :lower_bound).mean_size() == 1.0
+}
+
+test "a looser bound has a larger size, on either side of its prediction" {
+  expect ends_for_40(0.7, :lower_bound).0 == 40.0 and ends_for_40(0.9, :lower_bound).0 == 38.0
+  expect "{later_trips(0.5, :lower_bound)}" == "3 of 5 covered (60.0%), mean size -2.00"
+  expect "{later_trips(0.7, :lower_bound)}" == "3 of 5 covered (60.0%), mean size 0.00"
+  expect "{later_trips(0.9, :lower_bound)}" == "5 of 5 covered (100.0%), mean size 2.00"
+}
+
+test "separate ends are sized by their width, even if they leave out the prediction" {
+  expect later_trips(0.2, :separate_ends).mean_size() == 3.0
 }
 
 test "too few examples give an unbounded size in every shape" {
