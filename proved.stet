@@ -2,7 +2,7 @@
 // This isn't a `pub module`, so the package's users can't import it.
 import ./conformal {
   Audit, Coverage, Grouping, LabelExample, LabelPredictor, NumberExample, Range, RangePredictor,
-  Cutoff, Shape, Side, Step, StepChoice, cutoff_of, is_cutoff, is_shape_cutoff, is_usable,
+  Cutoff, Shape, Side, Step, StepChoice, Tally, cutoff_of, is_cutoff, is_shape_cutoff, is_usable,
   margin_for,
 }
 import ./multiples { Multiples }
@@ -53,6 +53,35 @@ pub fn higher_coverage_never_shrinks_a_range(
 // The scores that decide a group's cutoff on one side.
 spec fn scores_on(side: Side, examples: [NumberExample], grouping: Grouping, group: Text) -> [F64] {
   examples.filter(e => grouping == :pooled or e.group == group).map(e => e.score_on(side))
+}
+
+// A looser range never looks tighter. Returns the audits of the same examples at both coverages.
+pub fn higher_coverage_never_lowers_a_mean_size(
+  examples: [NumberExample],
+  lower: Coverage,
+  higher: Coverage,
+  grouping: Grouping,
+  shape: Shape,
+  later: [NumberExample],
+  step: StepChoice = none,
+) -> (Audit, Audit) {
+  require lower <= higher
+  claim if succeeds { is_no_looser(result.0.overall, result.1.overall) }
+  claim if succeeds {
+    every group, tally in result.0.groups {
+      result.1.groups.has(group) and is_no_looser(tally, result.1.groups[group])
+    }
+  }
+
+  at_lower = RangePredictor.calibrate(examples, lower, grouping, shape, step)
+  at_higher = RangePredictor.calibrate(examples, higher, grouping, shape, step)
+  (at_lower.audit(later), at_higher.audit(later))
+}
+
+// This is false if either mean size is NaN.
+spec fn is_no_looser(first: Tally, second: Tally) -> Bool {
+  small = first.mean_size() else return second.mean_size() is none
+  second.mean_size() is some(large) and small <= large
 }
 
 pub fn higher_coverage_never_removes_a_label(

@@ -79,6 +79,13 @@ test "the laws of a range hold in every shape, with a step" {
   expect enough_left_out_outcomes_are_covered(all, 0.5, :pooled, "", shape, step) >= 3
 }
 
+test "the law of mean sizes holds in every shape, from a negative cutoff to too few examples" {
+  own = scaled_examples("a")
+  (tight, loose) =
+    higher_coverage_never_lowers_a_mean_size(own, 0.1, 1, :per_group, each(Shape.all), own, 0.3)
+  expect tight.overall.total_size.is_finite() and loose.overall.total_size == F64.infinity()
+}
+
 test "a step moves each end outward, and no cutoff" {
   own = scaled_examples("")
   expect a_step_moves_each_end_to_the_next_multiple(

@@ -86,6 +86,17 @@ test "an audit agrees with asking for each range" (past: [Row], later: [Row], se
   expect predictor.audit(examples).groups.entry_list() == expected.entry_list()
 }
 
+test "higher coverage never lowers a total size" (past: [Row], later: [Row], setup: Setup) {
+  step = each(steps)
+  held_out = past.map(row => setup.in_tenths(row))
+  examples = later.map(row => setup.in_tenths(row))
+  tight =
+    Setup { ..setup, percent: setup.percent.ceil_div(2) }.calibrate(held_out, step).audit(examples)
+  loose = setup.calibrate(held_out, step).audit(examples)
+  expect tight.overall.total_size <= loose.overall.total_size
+  for group, tally in tight.groups { expect tally.total_size <= loose.groups[group].total_size }
+}
+
 // A slow model in plain arithmetic. `error` is given the outcome minus the prediction.
 fn Setup.plain_margin(
   self,
