@@ -31,6 +31,9 @@ None.
     and the examples needed don't depend on it.
 12. If I make my step as README.md says, a bad one never gets me a range. Handing a refusal straight
     to calibration doesn't compile, and I can handle it with no panic.
+13. Asking for higher coverage never lowers the mean size in an audit of the same examples, in any
+    shape, overall or in a group.
+14. An audit's tally never has a NaN, and any unbounded range makes it print "unbounded".
 
 ## Other rules
 - Coverage is above 0 and at most 1, with up to 18 decimal places. A coverage of 1 always has too
@@ -54,11 +57,13 @@ None.
   with or without a spread, and in its audits the first example decides.
 - A printed tally rounds its percentage down, so it never shows more coverage than there was.
   Its mean size has two decimal places, or more if it takes more to show two significant digits.
-  Sizes that overflow print as "unbounded", just as an unbounded range's does.
+  Positive sizes that overflow print as "unbounded", just as an unbounded range's does.
 - A weight may be infinite, as the logarithm of 0 is, and examples may differ in how many weights
   they have. That number isn't checked against the held-out examples, so a model whose labels have
   changed needs calibrating again.
 - An error, a score, a margin, an end or a size of a range, or an audit's total size that's too
-  large for a float becomes infinite. But a negative error, score or margin stops at the lowest
-  finite float, and a positive score or margin that's too small for a float becomes the smallest
-  one, since those only widen a range. A range with just one infinite end isn't unbounded.
+  large for a float becomes infinite. But a negative error, score, margin, size or total stops at
+  the lowest finite float, and a positive score or margin that's too small for a float becomes the
+  smallest one. A range with just one infinite end isn't unbounded.
+- An audit adds sizes in the order of its examples. A total that has stopped at the lowest float
+  rises from there with a later positive size, and one that has become infinite stays so.

@@ -49,6 +49,13 @@ demo/main.stet is a larger program. It shows a pooled range that covers 91% over
 
 An upper end's error is the outcome minus the prediction, with its sign, and a lower end's is the reverse. So a cutoff may be negative, and a biased model's range may leave out its own prediction. Choose the shape before you look at the held-out outcomes.
 
+### The size of a bound
+In an audit, an upper bound's size is the bound minus the prediction, and a lower bound's is the prediction minus the bound, after any step. It keeps its sign, so an upper bound of 96 for a prediction of 100 has a size of -4, and a tighter bound has a lower one.
+
+**This size compares bounds around the same predictions, and can't rank two models.** A model that adds 10 to every prediction gets the same upper bounds, with sizes that are 10 lower.
+
+A negative size or total that's too large for a float stops at the lowest finite one. Any unbounded range makes its tally print "unbounded".
+
 ## Spreads
 If some predictions are less sure than others, give each a `spread`: your guess at the size of its error, such as a standard deviation or the price itself. A score is then the error divided by the spread, and a new range's margin is the cutoff times its own spread. That works in every shape, pooled or per group.
 
@@ -133,7 +140,7 @@ fn main() {
 | `LabelPredictor.calibrate(examples, coverage, grouping = :pooled)` | Learns from a model that gives each label a weight, such as a probability, a logit or votes. A label is its position from 0, and a score is minus its weight. |
 | `predict(prediction, group = "", spread = none)` | Returns a `Range`, with `low`, `high`, `has(outcome)`, `width()` and `is_unbounded()`. Both ends are included. |
 | `predict(weights, group = "")` | Returns the labels that have enough weight, in rising order. There may be none. |
-| `audit(examples)` | Returns an `overall` tally, and one for each of the `groups`, even if they were pooled. Each has `covered`, `example_count`, `rate()` and `mean_size()`. For ranges, `below` and `above` count the misses on each side. A range's size is its width, or if it's one-sided, the distance from the prediction to its bound. |
+| `audit(examples)` | Returns an `overall` tally, and one for each of the `groups`, even if they were pooled. Each has `covered`, `example_count`, `rate()` and `mean_size()`. For ranges, `below` and `above` count the misses on each side. A set's size is its number of labels, and a range's is its width, unless it's [one-sided](#the-size-of-a-bound). |
 | `cutoff(group = "")` | Returns the cutoff's `score`, `rank` and `example_count`, and whether it `has_too_few_examples()`. With separate ends, it's the upper end's. |
 | `lower_cutoff(group = "")`, `upper_cutoff(group = "")` | Return the cutoff for that end of a range, or none if the shape leaves it open. |
 | `cutoff_of(scores, coverage)` | Picks a cutoff from scores of your own, where higher is worse. |

@@ -6,9 +6,9 @@ part of conformal
 // pooled predictor, since that's the kind that can fail a group while the total looks right.
 pub data Audit { overall: Tally, groups: Map<Text, Tally> }
 
-// A size is a range's width, the distance from a prediction to its one-sided bound, or the number
-// of labels in a set. `below` and `above` count the outcomes that missed their ranges on each side,
-// so they're 0 for label sets.
+// A size is a range's width, or the number of labels in a set. For a one-sided range, it's how far
+// that reaches past its prediction, which is negative if it stops short. `below` and `above` count
+// the outcomes that missed their ranges on each side, so they're 0 for label sets.
 pub data Tally {
   example_count: Size,
   covered: Size,
@@ -25,8 +25,8 @@ pub fn Tally.rate(self) -> F64? {
   @per_example(F64(@covered))
 }
 
-// Returns none if there were no examples, and infinity if any range was unbounded or the total
-// is too large for a float.
+// Returns none if there were no examples, and infinity if any range was unbounded or a positive
+// total was too large for a float.
 pub fn Tally.mean_size(self) -> F64? {
   claim (result is none) == (@example_count == 0)
   claim if result is some(mean) { identical(mean, @total_size / F64(@example_count)) }
@@ -70,7 +70,14 @@ spec fn is_tally(tally: Tally, verdicts: [Verdict]) -> Bool {
     and tally.below == verdicts.count(v => v.landing == :below)
     and tally.above == verdicts.count(v => v.landing == :above)
     and tally.covered + tally.below + tally.above == verdicts.count(v => v.landing != :not_in_set)
-    and identical(tally.total_size, verdicts.sum(v => v.size))
+    and identical(tally.total_size, total_size_of(verdicts))
+}
+
+// The sizes are added in order, and each size and each total stops at the lowest finite float.
+spec fn total_size_of(verdicts: [Verdict]) -> F64 {
+  last = verdicts.last() else return 0.0
+  before = total_size_of(verdicts[..verdicts.size - 1])
+  max(before + max(last.size, F64.min_value()), F64.min_value())
 }
 
 spec fn is_audit(audit: Audit, verdicts: [Verdict]) -> Bool {
@@ -119,7 +126,11 @@ fn Tally.of(verdicts: [Verdict]) -> Tally {
   claim is_tally(result, verdicts)
 
   var tally = Tally { example_count: 0, covered: 0, total_size: 0.0 }
-  for verdict in verdicts {
+  for at, verdict in verdicts {
+    invariant if tally.total_size >= F64.min_value() {
+      identical(tally.total_size, total_size_of(verdicts[..at]))
+    }
+
     tally.example_count += 1
     tally.covered += Int(verdict.landing == :covered)
     tally.below += Int(verdict.landing == :below)
@@ -127,5 +138,21 @@ fn Tally.of(verdicts: [Verdict]) -> Tally {
     tally.total_size += verdict.size
   }
 
+  // A sum that reaches minus infinity stays there or becomes a NaN, so this can wait until the end.
+  // Stopping it at each addition slows an audit by a seventh.
+  if not (tally.total_size >= F64.min_value()) { tally.total_size = stopped_total(verdicts) }
   tally
+}
+
+fn stopped_total(verdicts: [Verdict]) -> F64 {
+  claim identical(result, total_size_of(verdicts))
+
+  var total = 0.0
+  for verdict in verdicts { total = stop_at_lowest(total + stop_at_lowest(verdict.size)) }
+  total
+}
+
+// Minus infinity won't do, since adding an unbounded range's size to that would give a NaN.
+fn stop_at_lowest(size: F64) -> F64 {
+  if size < F64.min_value() { F64.min_value() } else { size }
 }

@@ -195,15 +195,15 @@ fn RangePredictor.judge(self, example: NumberExample) -> Verdict {
   claim result.landing != :not_in_set
   claim identical(result.size, match @shape() {
     :symmetric | :separate_ends => told.width()
-    :upper_bound => (told.high - example.prediction).abs()
-    :lower_bound => (example.prediction - told.low).abs()
+    :upper_bound => told.high - example.prediction
+    :lower_bound => example.prediction - told.low
   })
 
   range = @range_for(example.prediction, example.group, example.spread)
   size = match @cutoffs {
     :symmetric(_) | :separate_ends(_, _) => range.width()
-    :upper_bound(_) => (range.high - example.prediction).abs()
-    :lower_bound(_) => (example.prediction - range.low).abs()
+    :upper_bound(_) => range.high - example.prediction
+    :lower_bound(_) => example.prediction - range.low
   }
 
   Verdict { group: example.group, landing: range.landing(example.outcome), size }

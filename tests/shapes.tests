@@ -78,8 +78,8 @@ test "an audit agrees with asking for each range" (past: [Row], later: [Row], se
     tally.above += Int(example.outcome > range.high)
     tally.total_size += match setup.shape {
       :symmetric | :separate_ends => range.high - range.low
-      :upper_bound => (example.prediction - range.high).abs()
-      :lower_bound => (example.prediction - range.low).abs()
+      :upper_bound => range.high - example.prediction
+      :lower_bound => example.prediction - range.low
     }
   }
 

@@ -32,3 +32,10 @@ test "a negative size stops at the lowest float before it's added to the others"
   expect audit.groups["tight"].total_size == F64.min_value()
   expect audit.overall.total_size == 1e308 + F64.min_value()
 }
+
+test "a total that has stopped rises from there, and an infinite one stays so" {
+  (loose, tight) = (example(0.0, 1e308, "loose"), example(1e308, 0.0, "tight"))
+  predictor = RangePredictor.calibrate([loose, tight], 0.5, :per_group, :upper_bound)
+  expect predictor.audit([tight, tight, loose]).overall.total_size == F64.min_value() + 1e308
+  expect predictor.audit([loose, loose, tight]).overall.total_size == F64.infinity()
+}

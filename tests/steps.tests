@@ -69,7 +69,7 @@ test "a one-sided size runs from the prediction, which isn't rounded, to the rou
   expect "{minutes(1, :upper_bound).audit(later).overall}"
     == "1 of 1 covered (100.0%), mean size 4.50"
   expect "{minutes(1, :lower_bound).audit(later).overall}"
-    == "1 of 1 covered (100.0%), mean size 3.50"
+    == "1 of 1 covered (100.0%), mean size -3.50"
 }
 
 test "where floats are further apart than the step, a range stays as it is" {
