@@ -165,12 +165,13 @@ These hold for every call that returns, in every shape and with any spreads or s
 - **The rank is exact.** With n examples it's ⌈(n + 1) × coverage⌉, or ⌈(n + 1) × (1 + coverage) / 2⌉ for separate ends, and each cutoff is the score at that rank. `examples_needed` and `has_too_few_examples` are exact too.
 - **Too few examples give an unbounded range or every label.** `is_unbounded` is true just when a range runs from minus infinity to infinity.
 - **Higher coverage never shrinks a range or removes a label,** given the same examples.
+- **Higher coverage never lowers the mean size of ranges** in an audit of the same examples, overall or in a group. That mean is never a NaN.
 - **With `:per_group`, each group stands alone.** These rules hold in each group, by its own examples. Other groups' examples never change its range or set.
 - **Only an outlier misses.** A label is left out just when enough held-out true labels had more weight. With no step, a finite outcome misses its range just when, on one side, enough held-out scores would each be too small a cutoff to cover it. "Enough" means at least as many as the rank.
 - **A range isn't padded.** Before any step, an end is the prediction plus or minus its cutoff, which is first multiplied by the spread if there is one. Working out an error, dividing by a spread and multiplying by one each give the usual float answer, or the next float up.
 - **A step never loses a covered outcome.** Each end moves outward to the closest multiple, and stays where it is if it's a multiple or infinite. A finite end stays finite, no end is -0, and no cutoff changes. That those multiples are the round decimals that you asked for is only tested.
 - **A set's labels are in rising order,** and none is there twice.
-- **An audit counts what `predict` would have told you.** It counts each example once overall and once in its group, and lists no other groups. It adds up the sizes of those ranges or sets, and `rate()` and `mean_size()` divide by the count. For ranges, `below` counts the outcomes under the low end, and `below`, `above` and `covered` add up to the count.
+- **An audit counts what `predict` would have told you.** It counts each example once overall and once in its group, and lists no other groups. It adds up the sizes of those ranges or sets in order, stopping each size and total at the lowest finite float, and `rate()` and `mean_size()` divide by the count. For ranges, `below` counts the outcomes under the low end, and `below`, `above` and `covered` add up to the count.
 - **A forgotten spread never gets a range or an audit.** The held-out examples and the new ones all have one, or none has.
 - **Bad input is refused, and nothing else is.** For `calibrate`, `predict` and `audit`, that's a NaN, an infinite prediction or outcome, a spread that's forgotten, zero, negative or infinite, or a true label that isn't a position in its weights. For `cutoff_of`, it's a NaN. A failure names the first bad example and its fault, but if only some have spreads, which kind counts as bad is only tested.
 

@@ -60,11 +60,11 @@ fn size_text(size: F64) -> Text {
 }
 
 // How the answer for one later example turned out.
-data Verdict { group: Str, landing: Landing, size: F64 }
+internal data Verdict { group: Str, landing: Landing, size: F64 }
 
-type Landing = covered | below | above | not_in_set
+internal type Landing = covered | below | above | not_in_set
 
-spec fn is_tally(tally: Tally, verdicts: [Verdict]) -> Bool {
+internal spec fn is_tally(tally: Tally, verdicts: [Verdict]) -> Bool {
   tally.example_count == verdicts.size
     and tally.covered == verdicts.count(v => v.landing == :covered)
     and tally.below == verdicts.count(v => v.landing == :below)
@@ -74,13 +74,13 @@ spec fn is_tally(tally: Tally, verdicts: [Verdict]) -> Bool {
 }
 
 // The sizes are added in order, and each size and each total stops at the lowest finite float.
-spec fn total_size_of(verdicts: [Verdict]) -> F64 {
+internal spec fn total_size_of(verdicts: [Verdict]) -> F64 {
   last = verdicts.last() else return 0.0
   before = total_size_of(verdicts[..verdicts.size - 1])
   max(before + max(last.size, F64.min_value()), F64.min_value())
 }
 
-spec fn is_audit(audit: Audit, verdicts: [Verdict]) -> Bool {
+internal spec fn is_audit(audit: Audit, verdicts: [Verdict]) -> Bool {
   is_tally(audit.overall, verdicts)
     and every verdict in verdicts { audit.groups.has(verdict.group) }
     and every group, tally in audit.groups {

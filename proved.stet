@@ -2,13 +2,13 @@
 // This isn't a `pub module`, so the package's users can't import it.
 import ./conformal {
   Audit, Coverage, Grouping, LabelExample, LabelPredictor, NumberExample, Range, RangePredictor,
-  Cutoff, Shape, Side, Step, StepChoice, Tally, cutoff_of, is_cutoff, is_shape_cutoff, is_usable,
-  margin_for,
+  Cutoff, Shape, Side, Step, StepChoice, Tally, Verdict, cutoff_of, is_audit, is_cutoff,
+  is_shape_cutoff, is_tally, is_usable, margin_for, total_size_of,
 }
 import ./multiples { Multiples }
 import ./rounding { multiplying_up_keeps_order }
 
-part proofs/left_out, proofs/sides, proofs/steps
+part proofs/left_out, proofs/sides, proofs/sizes, proofs/steps
 
 // The number of units in a coverage of 1. The laws don't take this from the code that they judge.
 const full_units = Coverage(1).units
@@ -75,7 +75,34 @@ pub fn higher_coverage_never_lowers_a_mean_size(
 
   at_lower = RangePredictor.calibrate(examples, lower, grouping, shape, step)
   at_higher = RangePredictor.calibrate(examples, higher, grouping, shape, step)
-  (at_lower.audit(later), at_higher.audit(later))
+  tight = at_lower.audit(later)
+  loose = at_higher.audit(later)
+  prove every new in later { at_lower.judge(new).size <= at_higher.judge(new).size } by {
+    prove every side: Side {
+      if shape.has(side) {
+        at_lower.cutoff_on(side, new.group).score <= at_higher.cutoff_on(side, new.group).score
+      }
+    } by {
+      cutoff_rises(
+        at_lower.cutoff_on(side, new.group),
+        at_higher.cutoff_on(side, new.group),
+        scores_on(side, examples, grouping, new.group),
+        lower,
+        higher,
+        shape,
+      )
+    }
+
+    higher_cutoffs_raise_a_size(at_lower, at_higher, new)
+  }
+
+  proof every_mean_rises(
+    tight,
+    loose,
+    later.map(e => at_lower.judge(e)),
+    later.map(e => at_higher.judge(e)),
+  )
+  (tight, loose)
 }
 
 // This is false if either mean size is NaN.

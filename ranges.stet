@@ -187,7 +187,7 @@ pub fn RangePredictor.audit(self, examples: [NumberExample]) -> Audit fails BadE
   audit
 }
 
-fn RangePredictor.judge(self, example: NumberExample) -> Verdict {
+internal fn RangePredictor.judge(self, example: NumberExample) -> Verdict {
   claim result.group == example.group
   spec told = @range_for(example.prediction, example.group, example.spread)
   claim (result.landing == :covered) == (told.low <= example.outcome <= told.high)
