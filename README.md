@@ -165,7 +165,7 @@ These hold for every call that returns, in every shape and with any spreads or s
 - **The rank is exact.** With n examples it's ⌈(n + 1) × coverage⌉, or ⌈(n + 1) × (1 + coverage) / 2⌉ for separate ends, and each cutoff is the score at that rank. `examples_needed` and `has_too_few_examples` are exact too.
 - **Too few examples give an unbounded range or every label.** `is_unbounded` is true just when a range runs from minus infinity to infinity.
 - **Higher coverage never shrinks a range or removes a label,** given the same examples.
-- **Higher coverage never lowers the mean size of ranges** in an audit of the same examples, overall or in a group. That mean is never a NaN.
+- **Higher coverage never lowers the mean size of ranges** in an audit of the same examples, overall or in a group. That mean is never a NaN, and any unbounded range makes it infinite.
 - **With `:per_group`, each group stands alone.** These rules hold in each group, by its own examples. Other groups' examples never change its range or set.
 - **Only an outlier misses.** A label is left out just when enough held-out true labels had more weight. With no step, a finite outcome misses its range just when, on one side, enough held-out scores would each be too small a cutoff to cover it. "Enough" means at least as many as the rank.
 - **A range isn't padded.** Before any step, an end is the prediction plus or minus its cutoff, which is first multiplied by the spread if there is one. Working out an error, dividing by a spread and multiplying by one each give the usual float answer, or the next float up.

@@ -75,6 +75,9 @@ internal spec fn is_tally(tally: Tally, verdicts: [Verdict]) -> Bool {
 
 // The sizes are added in order, and each size and each total stops at the lowest finite float.
 internal spec fn total_size_of(verdicts: [Verdict]) -> F64 {
+  // Negative sizes never hide an infinite one.
+  claim if any v in verdicts { v.size == F64.infinity() } { not (result < F64.infinity()) }
+
   last = verdicts.last() else return 0.0
   before = total_size_of(verdicts[..verdicts.size - 1])
   max(before + max(last.size, F64.min_value()), F64.min_value())

@@ -193,6 +193,7 @@ internal fn RangePredictor.judge(self, example: NumberExample) -> Verdict {
   claim (result.landing == :covered) == (told.low <= example.outcome <= told.high)
   claim (result.landing == :below) == (example.outcome < told.low)
   claim result.landing != :not_in_set
+  claim if example.is_valid() and told.is_unbounded() { result.size == F64.infinity() }
   claim identical(result.size, match @shape() {
     :symmetric | :separate_ends => told.width()
     :upper_bound => told.high - example.prediction
