@@ -39,3 +39,25 @@ test "a total that has stopped rises from there, and an infinite one stays so" {
   expect predictor.audit([tight, tight, loose]).overall.total_size == F64.min_value() + 1e308
   expect predictor.audit([loose, loose, tight]).overall.total_size == F64.infinity()
 }
+
+test "ten cents print alike, on whichever side of 0.1 their float is" {
+  cents = RangePredictor.calibrate([example(0.0, 0.048)], 0.5, step: 0.01)
+  price = each(19.99, 0.3)
+  expect "{cents.audit([example(price, price)]).overall}"
+    == "1 of 1 covered (100.0%), mean size 0.10"
+}
+
+test "a small size shows two digits, with its sign and where rounding carries" {
+  (size, printed) = each(
+    (0.0996, "0.10"),
+    (0.0994, "0.099"),
+    (0.096, "0.096"),
+    (0.00996, "0.010"),
+    (0.000999, "0.0010"),
+    (-0.05, "-0.050"),
+    (-0.0996, "-0.10"),
+  )
+  predictor = RangePredictor.calibrate([example(0.0, size)], 0.5, shape: :upper_bound)
+  text = "{predictor.audit([example(0.0, 0.0)]).overall}"
+  expect text.words().last() == printed
+}
