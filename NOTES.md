@@ -56,8 +56,10 @@ None.
   the first one that differs from it. A predictor that had no examples at all takes a prediction
   with or without a spread, and in its audits the first example decides.
 - A printed tally rounds its percentage down, so it never shows more coverage than there was.
-  Its mean size has two decimal places, or more if it takes more to show two significant digits.
-  Positive sizes that overflow print as "unbounded", just as an unbounded range's does.
+  Its mean size has two decimal places, or between 0 and 0.1 exactly two significant digits, also
+  where rounding carries. Under about 1e-99, it's printed in full, with an exponent. A negative one
+  prints as its positive would, after a minus sign, and zero never has a sign. Positive sizes that
+  overflow print as "unbounded", just as an unbounded range's does.
 - A weight may be infinite, as the logarithm of 0 is, and examples may differ in how many weights
   they have. That number isn't checked against the held-out examples, so a model whose labels have
   changed needs calibrating again.

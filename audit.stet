@@ -49,14 +49,23 @@ Tally is Shown {
   }
 }
 
+// -0.0 isn't under 0, so zero gets no sign.
+fn size_text(size: F64) -> Text {
+  text = unsigned_size_text(size.abs())
+  if size < 0.0 { "-{text}" } else { text }
+}
+
 // A size gets two decimal places, or as many as it takes to show two significant digits. If that's
 // more than `to_fixed` can give, it's printed in full, with an exponent.
-fn size_text(size: F64) -> Text {
+fn unsigned_size_text(size: F64) -> Text {
   if size == F64.infinity() { return "unbounded" }
   if not (0.0 < size < 0.1) { return size.to_fixed(2) }
 
   places = (1.0 - size.log10().floor()).to_int(0, 100) else return "{size}"
-  size.to_fixed(places)
+  text = size.to_fixed(places)
+
+  // Rounding may carry into a third digit, as it does from 0.0996 to 0.100.
+  if text.ends_with("100") { text.trim_suffix("0") } else { text }
 }
 
 // How the answer for one later example turned out.
