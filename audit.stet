@@ -123,6 +123,7 @@ fn Audit.of(verdicts: [Verdict]) -> Audit {
   by_group = verdicts.group_by(verdict => verdict.group)
   var groups = Map<Text, Tally>()
   for group, members in by_group {
+    // Each group so far has the tally of just its own verdicts.
     invariant every done, tally in groups {
       tally.example_count > 0 and is_tally(tally, verdicts.filter(verdict => verdict.group == done))
     }

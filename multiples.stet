@@ -29,6 +29,7 @@ pub fn Multiples.new(step: Step) -> Multiples {
   // Floats from 2^(52 + n) on are 2^n apart. So this is the first power of two above 2^52 steps.
   var power: i128 = million
   while power <= i128(step.units) * (1 << 52) {
+    // Doubling at most 2^52 steps never passes 2^53 of them.
     invariant million <= power <= i128(step.units) * max_steps
     decreases i128(step.units) * max_steps - power
 
@@ -36,8 +37,8 @@ pub fn Multiples.new(step: Step) -> Multiples {
   }
 
   proof floats_keep_order(million, i128(step.units) * (1 << 52))
-  proof floats_keep_order(i128(step.units) * (1 << 52), power)
-  proof floats_keep_order(power, i128(step.units) * max_steps)
+  proof floats_keep_order(i128(step.units) * (1 << 52), power)  // It's at least 2^52 steps.
+  proof floats_keep_order(power, i128(step.units) * max_steps)  // It's at most 2^53 steps.
   Multiples { step, sparse_from: to_float(power) }
 }
 
