@@ -1,16 +1,14 @@
-fn missed_by(outcome: F64, group: Str) -> NumberExample {
-  NumberExample { prediction: 0.0, outcome, group }
-}
+import ./helpers { example }
 
 fn counts(tally: Tally) -> (Int, Int) { (tally.covered, tally.example_count) }
 
 test "an audit shows the group that a pooled predictor fails" {
-  predictor = RangePredictor.calibrate([missed_by(2.0, "easy")], 0.5)
+  predictor = RangePredictor.calibrate([example(0.0, 2.0, "easy")], 0.5)
   audit = predictor.audit([
-    missed_by(5.0, "hard"),
-    missed_by(-2.0, "easy"),
-    missed_by(1.0, "easy"),
-    missed_by(-2.5, "hard"),
+    example(0.0, 5.0, "hard"),
+    example(0.0, -2.0, "easy"),
+    example(0.0, 1.0, "easy"),
+    example(0.0, -2.5, "hard"),
   ])
   expect audit.overall.rate() == 0.5 and audit.overall.mean_size() == 4.0
   expect audit.groups.keys() == ["hard", "easy"]
@@ -18,12 +16,12 @@ test "an audit shows the group that a pooled predictor fails" {
 }
 
 test "an audit counts the outcomes below and above their ranges, overall and in each group" {
-  audit = RangePredictor.calibrate([missed_by(2.0, "")], 0.5).audit([
-    missed_by(-3.0, "a"),
-    missed_by(-2.0, "a"),
-    missed_by(2.5, "a"),
-    missed_by(2.0, "b"),
-    missed_by(9.0, "b"),
+  audit = RangePredictor.calibrate([example(0.0, 2.0)], 0.5).audit([
+    example(0.0, -3.0, "a"),
+    example(0.0, -2.0, "a"),
+    example(0.0, 2.5, "a"),
+    example(0.0, 2.0, "b"),
+    example(0.0, 9.0, "b"),
   ])
   expect audit.overall
     == Tally { example_count: 5, covered: 2, total_size: 20.0, below: 1, above: 2 }
@@ -31,8 +29,8 @@ test "an audit counts the outcomes below and above their ranges, overall and in 
 }
 
 test "an unbounded range covers its outcome, and shows in the mean size" {
-  predictor = RangePredictor.calibrate([missed_by(2.0, "seen")], 0.5, :per_group)
-  audit = predictor.audit([missed_by(9.0, "seen"), missed_by(9.0, "new")])
+  predictor = RangePredictor.calibrate([example(0.0, 2.0, "seen")], 0.5, :per_group)
+  audit = predictor.audit([example(0.0, 9.0, "seen"), example(0.0, 9.0, "new")])
   expect audit.groups.values().map(counts) == [(0, 1), (1, 1)]
   expect audit.groups["seen"].mean_size() == 4.0
   expect audit.groups["new"].mean_size() == F64.infinity()
@@ -40,9 +38,9 @@ test "an unbounded range covers its outcome, and shows in the mean size" {
 }
 
 test "a total size that's too large for a float is infinite" {
-  predictor = RangePredictor.calibrate([missed_by(6e307, "")], 0.5)
-  expect predictor.audit([missed_by(1.0, "")]).overall.mean_size() == 1.2e308
-  expect predictor.audit(List.filled(2, missed_by(1.0, ""))).overall.mean_size() == F64.infinity()
+  predictor = RangePredictor.calibrate([example(0.0, 6e307)], 0.5)
+  expect predictor.audit([example(0.0, 1.0)]).overall.mean_size() == 1.2e308
+  expect predictor.audit(List.filled(2, example(0.0, 1.0))).overall.mean_size() == F64.infinity()
 }
 
 test "an audit of label sets counts an empty set as a miss" {
@@ -64,7 +62,7 @@ test "an audit of nothing has no rate" {
 
 test "an audit refuses a bad example, and doesn't count it as a miss" {
   expect RangePredictor.calibrate([], 0.9)
-    .audit([missed_by(1.0, ""), missed_by(F64.nan(), "")]) fails BadExample {
+    .audit([example(0.0, 1.0), example(0.0, F64.nan())]) fails BadExample {
       index: 1,
       fault: :not_a_number,
     }
@@ -93,8 +91,8 @@ test "a tally with a miss never prints as 100%" {
 }
 
 test "narrow ranges aren't printed as having no width" {
-  predictor = RangePredictor.calibrate([missed_by(0.002, "")], 0.5)
-  expect "{predictor.audit([missed_by(0.001, "")]).overall}"
+  predictor = RangePredictor.calibrate([example(0.0, 0.002)], 0.5)
+  expect "{predictor.audit([example(0.0, 0.001)]).overall}"
     == "1 of 1 covered (100.0%), mean size 0.0040"
 }
 

@@ -1,7 +1,8 @@
+import ./helpers { example, predicted_at }
+
 // Nine easy examples are off by 1, and three hard ones by 10, 20 and 30.
 fn easy_and_hard() -> List<NumberExample> {
-  List.filled(9, NumberExample { prediction: 0.0, outcome: 1.0, group: "easy" })
-    + [10.0, 20.0, 30.0].map(outcome => NumberExample { prediction: 0.0, outcome, group: "hard" })
+  List.filled(9, example(0.0, 1.0, "easy")) + predicted_at(0.0, [10.0, 20.0, 30.0], "hard")
 }
 
 test "pooled groups share one range" {
@@ -34,6 +35,7 @@ test "each group can have label sets of its own" {
 }
 
 test "an example or a prediction that names no group is in the group with the empty name" {
+  // `example` would pass a group, and so hide the default.
   numbers = [NumberExample { prediction: 0.0, outcome: 2.0 }] + easy_and_hard()
   ranges = RangePredictor.calibrate(numbers, 0.5, :per_group)
   expect ranges.predict(0.0) == Range { low: -2.0, high: 2.0 }
@@ -64,6 +66,6 @@ test "a group's range is what its examples would give alone" (rows: [(Bool, i8)]
   })
 
   together = RangePredictor.calibrate(examples, coverage, :per_group)
-  alone = RangePredictor.calibrate(examples.filter(example => example.group == "a"), coverage)
+  alone = RangePredictor.calibrate(examples.filter(e => e.group == "a"), coverage)
   expect together.predict(5.0, "a") == alone.predict(5.0)
 }

@@ -1,9 +1,10 @@
 // The laws only speak of calls that succeed, so these check that odd input gets that far.
+import ./helpers { example, predicted_at }
 
 test "the laws of higher coverage hold with ties, and across the step to too few examples" {
   higher: Coverage = each(0.5, 0.75, 0.76, 1)
   grouping = each(Grouping.all)
-  numbers = [0.9, -1e308, 0.9].map(outcome => NumberExample { prediction: 0.2, outcome })
+  numbers = predicted_at(0.2, [0.9, -1e308, 0.9])
   expect higher_coverage_never_shrinks_a_range(numbers, 0.5, higher, grouping, 1e308, "")
 
   labels = [1, 0, 1].map(label => LabelExample { weights: [0.0, 1.0], label })
@@ -11,7 +12,7 @@ test "the laws of higher coverage hold with ties, and across the step to too few
 }
 
 test "a coverage of 1 always has too few examples" (count: u8, grouping: Grouping) {
-  numbers = List.filled(count, NumberExample { prediction: 1.0, outcome: 1.0 })
+  numbers = List.filled(count, example(1.0, 1.0))
   expect too_few_examples_give_an_unbounded_range(numbers, 1, grouping, 1.0, "").is_unbounded()
 
   labels = List.filled(count, LabelExample { weights: [1.0, 0.0], label: 0 })
@@ -19,7 +20,7 @@ test "a coverage of 1 always has too few examples" (count: u8, grouping: Groupin
 }
 
 test "an outcome is missed once enough errors are too small to reach it" {
-  examples = [1.0, 2.0, 3.0].map(outcome => NumberExample { prediction: 0.0, outcome })
+  examples = predicted_at(0.0, [1.0, 2.0, 3.0])
   expect only_an_outlier_misses_its_range(examples, 0.5, :pooled, 10.0, 8.0, "")
   expect not only_an_outlier_misses_its_range(examples, 0.5, :pooled, 10.0, 7.9, "")
 }
@@ -31,18 +32,17 @@ test "a label is left out once enough true labels had more weight" {
 }
 
 test "a cutoff is no wider than the distance at its rank" {
-  examples = [1.0, -2.0, 3.0].map(outcome => NumberExample { prediction: 0.0, outcome })
+  examples = predicted_at(0.0, [1.0, -2.0, 3.0])
   expect no_narrower_margin_would_do(examples, 0.5, :pooled, 1.9, "").cutoff().score == 2.0
 }
 
 // Their scores are -1, 1 and 3 for an upper end.
 fn scaled_examples(group: Str) -> List<NumberExample> {
-  [(-2.0, 2.0), (4.0, 4.0), (3.0, 1.0)].map(((outcome, spread)) => NumberExample {
-    prediction: 0.0,
-    outcome,
-    group,
-    spread,
-  })
+  [
+    example(0.0, -2.0, group, spread: 2.0),
+    example(0.0, 4.0, group, spread: 4.0),
+    example(0.0, 3.0, group, spread: 1.0),
+  ]
 }
 
 test "the laws of a range hold in every shape, with spreads" {
@@ -102,8 +102,7 @@ test "a step moves each end outward, and no cutoff" {
 }
 
 test "with no ties, each shape misses just as many left-out outcomes as it may" {
-  examples =
-    List.filled_by(10, i => NumberExample { prediction: 0.0, outcome: F64(i), spread: 49.0 })
+  examples = List.filled_by(10, i => example(0.0, F64(i), spread: 49.0))
   expect few_left_out_outcomes_miss(examples, 0.6, :pooled, "", :symmetric) == (10, 0, 4)
   expect few_left_out_outcomes_miss(examples, 0.6, :pooled, "", :upper_bound) == (10, 0, 4)
   expect few_left_out_outcomes_miss(examples, 0.6, :pooled, "", :lower_bound) == (10, 4, 0)
@@ -112,7 +111,7 @@ test "with no ties, each shape misses just as many left-out outcomes as it may" 
 }
 
 test "another group's examples only change that group's answers" {
-  numbers = ["a", "b"].map(group => NumberExample { prediction: 0.0, outcome: 1.0, group })
+  numbers = ["a", "b"].map(group => example(0.0, 1.0, group))
   expect other_groups_never_change_a_range(numbers[..1], numbers, 0.5, 3.0, "a")
   expect not other_groups_never_change_a_range(numbers[..1], numbers, 0.5, 3.0, "b")
 
@@ -136,9 +135,8 @@ test "with no ties, just enough left-out labels are covered, and with ties there
 }
 
 test "just enough left-out outcomes are covered, and a tie that rounds isn't lost" {
-  city =
-    [1.0, -2.0, 3.0, -4.0].map(outcome => NumberExample { prediction: 0.0, outcome, group: "city" })
-  country = List.filled(4, NumberExample { prediction: 0.2, outcome: 0.9, group: "country" })
+  city = predicted_at(0.0, [1.0, -2.0, 3.0, -4.0], "city")
+  country = List.filled(4, example(0.2, 0.9, "country"))
   expect enough_left_out_outcomes_are_covered(city + country, 0.5, :per_group, "city") == 2
   expect enough_left_out_outcomes_are_covered(city + country, 0.51, :per_group, "city") == 3
   expect enough_left_out_outcomes_are_covered(city + country, 0.5, :per_group, "country") == 4
@@ -148,7 +146,7 @@ test "just enough left-out outcomes are covered, and a tie that rounds isn't los
 test "an audit's counts add up, and a forgotten spread gets no answer" {
   shape = each(Shape.all)
   scaled = scaled_examples("")
-  plain = [NumberExample { prediction: 0.0, outcome: 1.0 }]
+  plain = [example(0.0, 1.0)]
   predictor = RangePredictor.calibrate(scaled, 0.1, :pooled, shape)
   tally = predictor.audit(scaled).overall
   expect tally.covered + tally.below + tally.above == 3
@@ -176,10 +174,10 @@ test "an audit's counts add up, and a forgotten spread gets no answer" {
 }
 
 test "the largest numbers that the law allows get a range, and bad ones get a failure" {
-  examples = [NumberExample { prediction: -1e59, outcome: 1e59 }]
+  examples = [example(-1e59, 1e59)]
   ranges_never_panic(examples, 0.5, :per_group, examples, F64.max_value(), "")
 
-  bad = [NumberExample { prediction: F64.infinity(), outcome: F64.nan() }]
+  bad = [example(F64.infinity(), F64.nan())]
   expect ranges_never_panic(bad, 0.5, :pooled, [], 0.0, "") fails conformal.BadExample {
     index: 0,
     ..,

@@ -1,11 +1,8 @@
 import random
-
-fn off_by(errors: [F64]) -> List<NumberExample> {
-  errors.map(error => NumberExample { prediction: 100.0, outcome: 100.0 + error })
-}
+import ./helpers { example, predicted_at }
 
 test "a range reaches as far as the error at the rank, on both sides" {
-  examples = off_by([3.0, -1.0, -4.0, 2.0])
+  examples = predicted_at(100.0, [103.0, 99.0, 96.0, 102.0])
   expect RangePredictor.calibrate(examples, 0.6).predict(10.0) == Range { low: 7.0, high: 13.0 }
 
   range = RangePredictor.calibrate(examples, 0.8).predict(10.0)
@@ -14,13 +11,14 @@ test "a range reaches as far as the error at the rank, on both sides" {
 }
 
 test "too few examples give an unbounded range" {
-  range = RangePredictor.calibrate(off_by(List.filled(each(0..9), 1.0)), 0.9).predict(10.0)
+  range =
+    RangePredictor.calibrate(predicted_at(100.0, List.filled(each(0..9), 101.0)), 0.9).predict(10.0)
   expect range.is_unbounded() and range.has(F64.max_value())
   expect "{range}" == "unbounded"
 }
 
 test "a range with just one infinite end isn't unbounded" {
-  predictor = RangePredictor.calibrate(off_by([1e308]), 0.5)
+  predictor = RangePredictor.calibrate(predicted_at(100.0, [1e308]), 0.5)
   above = predictor.predict(1e308)
   expect above == Range { low: 0.0, high: F64.infinity() }
   expect not above.is_unbounded() and "{above}" == "0 to Infinity"
@@ -31,11 +29,12 @@ test "a range with just one infinite end isn't unbounded" {
 }
 
 test "a perfect model gets a single point" {
-  expect RangePredictor.calibrate(off_by([0.0]), 0.5).predict(3.0) == Range { low: 3.0, high: 3.0 }
+  expect RangePredictor.calibrate(predicted_at(100.0, [100.0]), 0.5).predict(3.0)
+    == Range { low: 3.0, high: 3.0 }
 }
 
 fn covers_its_own_repeat(prediction: F64, outcome: F64) -> Bool {
-  predictor = RangePredictor.calibrate([NumberExample { prediction, outcome }], 0.5)
+  predictor = RangePredictor.calibrate([example(prediction, outcome)], 0.5)
   predictor.predict(prediction).has(outcome)
 }
 
@@ -66,14 +65,14 @@ test "a tie is covered at the ends of the floats" {
 }
 
 test "errors that are equal as decimals needn't tie as floats" {
-  smaller = NumberExample { prediction: 0.0, outcome: 0.7 }
-  larger = NumberExample { prediction: 0.2, outcome: 0.9 }
+  smaller = example(0.0, 0.7)
+  larger = example(0.2, 0.9)
   expect not RangePredictor.calibrate([smaller], 0.5).predict(0.2).has(0.9)
   expect RangePredictor.calibrate([larger], 0.5).predict(0.0).has(0.7)
 }
 
 fn error_of(prediction: F64, outcome: F64) -> F64 {
-  RangePredictor.calibrate([NumberExample { prediction, outcome }], 0.5).cutoff().score
+  RangePredictor.calibrate([example(prediction, outcome)], 0.5).cutoff().score
 }
 
 test "an error that's rounded up grows by just one float" {
@@ -104,17 +103,17 @@ test "an error that's too large for a float is infinite" {
 }
 
 test "numbers that aren't finite are refused" {
-  expect RangePredictor.calibrate(off_by([1.0, F64.nan()]), 0.5) fails BadExample {
+  expect RangePredictor.calibrate(predicted_at(100.0, [101.0, F64.nan()]), 0.5) fails BadExample {
     index: 1,
     fault: :not_a_number,
   }
 
-  expect RangePredictor.calibrate(
-    [NumberExample { prediction: F64.infinity(), outcome: 1.0 }],
-    0.5,
-  ) fails BadExample { index: 0, fault: :infinite }
+  expect RangePredictor.calibrate([example(F64.infinity(), 1.0)], 0.5) fails BadExample {
+    index: 0,
+    fault: :infinite,
+  }
 
-  predictor = RangePredictor.calibrate(off_by([1.0]), 0.5)
+  predictor = RangePredictor.calibrate(predicted_at(100.0, [101.0]), 0.5)
   expect predictor.predict(F64.nan()) fails :not_a_number
   expect predictor.predict(-F64.infinity()) fails :infinite
 }
@@ -125,7 +124,9 @@ test "a failure names the first bad example, and its prediction's fault before i
     (-F64.infinity(), F64.nan(), Fault.infinite),
     (1.0, F64.infinity(), Fault.infinite),
   )
-  examples = off_by([1.0]) + [NumberExample { prediction, outcome }] + off_by([2.0, F64.nan()])
+  examples = predicted_at(100.0, [101.0])
+    + [example(prediction, outcome)]
+    + predicted_at(100.0, [102.0, F64.nan()])
   expected = BadExample { index: 1, fault }
   expect RangePredictor.calibrate(examples, 0.5, each(Grouping.all)) fails expected
   expect RangePredictor.calibrate([], 0.5).audit(examples) fails expected

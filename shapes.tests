@@ -1,11 +1,10 @@
+import ./helpers { example, predicted_at }
+
 const infinity = F64.infinity()
 
 // Nine trips that were each predicted at 30 minutes, and mostly ran late.
 fn trips() -> List<NumberExample> {
-  [28.0, 29.0, 30.0, 31.0, 32.0, 34.0, 37.0, 42.0, 50.0].map(outcome => NumberExample {
-    prediction: 30.0,
-    outcome,
-  })
+  predicted_at(30.0, [28.0, 29.0, 30.0, 31.0, 32.0, 34.0, 37.0, 42.0, 50.0])
 }
 
 fn from_trips(coverage: Coverage, shape: Shape) -> RangePredictor {
@@ -63,7 +62,7 @@ test "each end's cutoff can be read, and an open end has none" {
 
 test "each group has its own cutoffs in every shape" {
   shape = each(Shape.all)
-  others = List.filled(9, NumberExample { prediction: 0.0, outcome: 99.0, group: "other" })
+  others = List.filled(9, example(0.0, 99.0, "other"))
   predictor = RangePredictor.calibrate(others + trips(), 0.8, :per_group, shape)
   expect predictor.predict(40.0) == from_trips(0.8, shape).predict(40.0)
   expect predictor.lower_cutoff() == from_trips(0.8, shape).lower_cutoff()
@@ -73,7 +72,7 @@ test "each group has its own cutoffs in every shape" {
 }
 
 fn later_trips(coverage: Coverage, shape: Shape) -> Tally {
-  later = [38.0, 39.0, 52.0, 53.0, 60.0].map(outcome => NumberExample { prediction: 40.0, outcome })
+  later = predicted_at(40.0, [38.0, 39.0, 52.0, 53.0, 60.0])
   from_trips(coverage, shape).audit(later).overall
 }
 
@@ -112,16 +111,16 @@ test "too few examples give an unbounded size in every shape" {
 
 test "a range whose ends both overflow the same way has an unbounded size, and not a NaN" {
   huge = each(1e308, -1e308)
-  examples = List.filled(3, NumberExample { prediction: 0.0, outcome: huge })
+  examples = List.filled(3, example(0.0, huge))
   predictor = RangePredictor.calibrate(examples, 0.5, :pooled, :separate_ends)
-  tally = predictor.audit([NumberExample { prediction: huge, outcome: huge }]).overall
+  tally = predictor.audit([example(huge, huge)]).overall
   expect "{tally}" == "0 of 1 covered (0.0%), mean size unbounded"
   expect (tally.below, tally.above) == if huge > 0.0 { (1, 0) } else { (0, 1) }
 }
 
 // Three copies are enough for every shape at 50%.
 fn covers_its_repeat(prediction: F64, outcome: F64, shape: Shape) -> Bool {
-  examples = List.filled(3, NumberExample { prediction, outcome })
+  examples = List.filled(3, example(prediction, outcome))
   range = RangePredictor.calibrate(examples, 0.5, :pooled, shape).predict(prediction)
   range.has(outcome)
 }

@@ -1,20 +1,17 @@
 import random
-
-fn with_spreads(rows: [(F64, F64, F64)], group: Str = "") -> List<NumberExample> {
-  rows.map(((prediction, outcome, spread)) => NumberExample { prediction, outcome, group, spread })
-}
+import ./helpers { example }
 
 // Their scores are 1, 0.5, 2 and 1.5.
 fn houses() -> List<NumberExample> {
-  with_spreads([
-    (100.0, 110.0, 10.0),
-    (200.0, 190.0, 20.0),
-    (400.0, 480.0, 40.0),
-    (80.0, 68.0, 8.0),
-  ])
+  [
+    example(100.0, 110.0, spread: 10.0),
+    example(200.0, 190.0, spread: 20.0),
+    example(400.0, 480.0, spread: 40.0),
+    example(80.0, 68.0, spread: 8.0),
+  ]
 }
 
-const no_spread = NumberExample { prediction: 1.0, outcome: 2.0 }
+const no_spread = example(1.0, 2.0)
 
 test "a margin is the cutoff times the prediction's own spread" {
   predictor = RangePredictor.calibrate(houses(), 0.6)
@@ -35,8 +32,12 @@ test "a one-sided bound takes a spread, even if its cutoff is negative" {
 }
 
 test "groups, spreads and separate ends work together" {
-  examples = with_spreads([(10.0, 8.0, 2.0), (10.0, 14.0, 4.0), (10.0, 13.0, 1.0)], "city")
-    + with_spreads([(10.0, 90.0, 1.0)], "country")
+  examples = [
+    example(10.0, 8.0, "city", spread: 2.0),
+    example(10.0, 14.0, "city", spread: 4.0),
+    example(10.0, 13.0, "city", spread: 1.0),
+    example(10.0, 90.0, "country", spread: 1.0),
+  ]
   grouped = RangePredictor.calibrate(examples, 0.5, :per_group, :separate_ends)
   expect grouped.predict(100.0, "city", 10.0) == Range { low: 90.0, high: 130.0 }
   expect grouped.predict(100.0, "country", 10.0).is_unbounded()
@@ -46,7 +47,11 @@ test "groups, spreads and separate ends work together" {
 }
 
 test "an audit goes by each example's own spread" {
-  later = with_spreads([(100.0, 110.0, 10.0), (100.0, 110.0, 2.0), (100.0, 90.0, 4.0)])
+  later = [
+    example(100.0, 110.0, spread: 10.0),
+    example(100.0, 110.0, spread: 2.0),
+    example(100.0, 90.0, spread: 4.0),
+  ]
   expect RangePredictor.calibrate(houses(), 0.6).audit(later).overall
     == Tally { example_count: 3, covered: 1, total_size: 48.0, below: 1, above: 1 }
 }
@@ -54,14 +59,14 @@ test "an audit goes by each example's own spread" {
 test "a tie is covered where dividing and multiplying back would lose it" {
   (outcome, shape) =
     each((1.0, Shape.symmetric), (1.0, Shape.upper_bound), (-1.0, Shape.lower_bound))
-  predictor = RangePredictor.calibrate(with_spreads([(0.0, outcome, 49.0)]), 0.5, :pooled, shape)
+  predictor = RangePredictor.calibrate([example(0.0, outcome, spread: 49.0)], 0.5, :pooled, shape)
   range = predictor.predict(0.0, spread: 49.0)
   expect range.has(outcome) and not range.has(outcome * 1.000000000001)
 }
 
 test "whole numbers whose scores are equal tie, whatever their predictions and spreads" {
   for spread in 1..=60 {
-    predictor = RangePredictor.calibrate(with_spreads([(1000.0, 1003.0, 3.0 * F64(spread))]), 0.5)
+    predictor = RangePredictor.calibrate([example(1000.0, 1003.0, spread: 3.0 * F64(spread))], 0.5)
     for error in 1..=60 {
       range = predictor.predict(0.0, spread: F64(error * spread))
       expect range.has(F64(error)) and range.has(F64(-error))
@@ -71,7 +76,7 @@ test "whole numbers whose scores are equal tie, whatever their predictions and s
 
 // Three copies are enough for every shape at 50%.
 fn range_for_repeat(prediction: F64, outcome: F64, spread: F64?, shape: Shape) -> Range {
-  examples = List.filled(3, NumberExample { prediction, outcome, spread })
+  examples = List.filled(3, example(prediction, outcome, spread: spread))
   RangePredictor.calibrate(examples, 0.5, :pooled, shape).predict(prediction, "", spread)
 }
 
@@ -108,18 +113,22 @@ test "a spread of 1 gives the same range as none" (prediction: i16, outcome: i16
 test "a failure names the first bad example, and its spread's fault last" {
   nan = F64.nan()
   expect RangePredictor.calibrate(
-    with_spreads([(1.0, 2.0, 1.0), (1.0, 2.0, 0.0), (nan, 2.0, 1.0)]),
+    [
+      example(1.0, 2.0, spread: 1.0),
+      example(1.0, 2.0, spread: 0.0),
+      example(nan, 2.0, spread: 1.0),
+    ],
     0.5,
   ) fails BadExample { index: 1, fault: :bad_spread }
 
-  (row, fault) = each(
-    ((1.0, F64.infinity(), -1.0), Fault.infinite),
-    ((nan, 2.0, -1.0), Fault.not_a_number),
-    ((1.0, 2.0, nan), Fault.not_a_number),
+  (bad, fault) = each(
+    (example(1.0, F64.infinity(), spread: -1.0), Fault.infinite),
+    (example(nan, 2.0, spread: -1.0), Fault.not_a_number),
+    (example(1.0, 2.0, spread: nan), Fault.not_a_number),
   )
   expected = BadExample { index: 0, fault }
-  expect RangePredictor.calibrate(with_spreads([row]), 0.5) fails expected
-  expect RangePredictor.calibrate(houses(), 0.6).audit(with_spreads([row])) fails expected
+  expect RangePredictor.calibrate([bad], 0.5) fails expected
+  expect RangePredictor.calibrate(houses(), 0.6).audit([bad]) fails expected
 }
 
 test "a prediction's spread has to be positive and finite" {

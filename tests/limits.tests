@@ -1,16 +1,17 @@
 // The limits that README.md warns of, with only what a user can call.
 import conformal { LabelExample, LabelPredictor, NumberExample, RangePredictor }
+import ../helpers { example }
 
 test "float noise may cost a whole step in dollars, but not in whole cents" {
-  dollars = [NumberExample { prediction: 19.99, outcome: 20.09 }]
+  dollars = [example(19.99, 20.09)]
   expect "{RangePredictor.calibrate(dollars, 0.5, step: 0.01).predict(5.0)}" == "4.89 to 5.11"
 
-  cents = [NumberExample { prediction: 1999.0, outcome: 2009.0 }]
+  cents = [example(1999.0, 2009.0)]
   expect "{RangePredictor.calibrate(cents, 0.5, step: 1).predict(500.0)}" == "490 to 510"
 }
 
 test "an outcome that's as far off as a held-out one may miss from another prediction" {
-  predictor = RangePredictor.calibrate([NumberExample { prediction: 0.1, outcome: 1.1 }], 0.5)
+  predictor = RangePredictor.calibrate([example(0.1, 1.1)], 0.5)
   expect predictor.predict(0.1).has(1.1)
   expect "{predictor.predict(1.1)}" == "0.10000000000000009 to 2.1"
 }
@@ -21,7 +22,7 @@ test "the number of weights isn't checked against the held-out examples" {
 }
 
 test "an end with more digits than a float holds may not print as its multiple" {
-  examples = [NumberExample { prediction: 0.0, outcome: 0.1 }]
+  examples = [example(0.0, 0.1)]
   high = RangePredictor.calibrate(examples, 0.5, step: 0.25).predict(1e15).high
   expect high == 1000000000000000.25 and "{high}" == "1000000000000000.2"
 }

@@ -1,9 +1,6 @@
 // Tests the sizes in an audit of ranges, with only what a user can call.
 import conformal { NumberExample, RangePredictor, Shape }
-
-fn example(prediction: F64, outcome: F64, group: Str = "") -> NumberExample {
-  NumberExample { prediction, outcome, group }
-}
+import ../helpers { example }
 
 test "sizes of both signs cancel out, and are taken after the step" {
   predictor = RangePredictor.calibrate([example(30.0, 29.75)], 0.5, shape: :upper_bound, step: 1)

@@ -1,12 +1,9 @@
 // Tests steps from outside, with only what a user can call.
 import conformal { Millionths, NumberExample, Range, RangePredictor, Shape, Step, StepChoice }
-
-fn trips(outcomes: [F64]) -> List<NumberExample> {
-  outcomes.map(outcome => NumberExample { prediction: 30.0, outcome })
-}
+import ../helpers { example, predicted_at }
 
 fn minutes(step: StepChoice, shape: Shape = :symmetric) -> RangePredictor {
-  RangePredictor.calibrate(trips([33.75]), 0.5, :pooled, shape, step)
+  RangePredictor.calibrate(predicted_at(30.0, [33.75]), 0.5, :pooled, shape, step)
 }
 
 test "a step rounds a range's ends, and not its cutoff" {
@@ -20,7 +17,7 @@ test "a step rounds a range's ends, and not its cutoff" {
 }
 
 test "cents print as they're written" {
-  examples = [NumberExample { prediction: 0.0, outcome: 0.048 }]
+  examples = [example(0.0, 0.048)]
   expect "{RangePredictor.calibrate(examples, 0.5, step: 0.01).predict(0.3)}" == "0.25 to 0.35"
 }
 
@@ -28,7 +25,7 @@ test "an end of zero prints with no sign" {
   expect "{minutes(1).predict(-4.0)}" == "-8 to 0"
   expect "{minutes(1).predict(4.0)}" == "0 to 8"
 
-  perfect = RangePredictor.calibrate(trips([30.0]), 0.5, step: 1)
+  perfect = RangePredictor.calibrate(predicted_at(30.0, [30.0]), 0.5, step: 1)
   expect "{perfect.predict(-0.0)}" == "0 to 0"
 }
 
@@ -42,7 +39,7 @@ test "a step works in every shape" {
   expect minutes(1, :upper_bound).predict(45.0) == Range { low: -F64.infinity(), high: 49.0 }
   expect minutes(1, :lower_bound).predict(44.5) == Range { low: 48.0, high: F64.infinity() }
 
-  examples = trips([28.25, 31.0, 37.75])
+  examples = predicted_at(30.0, [28.25, 31.0, 37.75])
   expect RangePredictor.calibrate(examples, 0.5, shape: :separate_ends, step: 1).predict(40.0)
     == Range { low: 38.0, high: 48.0 }
   expect RangePredictor.calibrate(examples, 0.6, shape: :separate_ends, step: 1)
@@ -51,21 +48,21 @@ test "a step works in every shape" {
 }
 
 test "a step works with spreads and groups" {
-  examples = [NumberExample { prediction: 100.0, outcome: 110.0, group: "city", spread: 8.0 }]
+  examples = [example(100.0, 110.0, "city", spread: 8.0)]
   prices = RangePredictor.calibrate(examples, 0.5, :per_group, step: 1000)
   expect "{prices.predict(300_000.0, "city", 31_000.0)}" == "261000 to 339000"
   expect prices.predict(300_000.0, "country", 31_000.0).is_unbounded()
 }
 
 test "an audit counts and sizes the rounded ranges" {
-  later = [40.0, 41.0, 49.0, 50.0].map(outcome => NumberExample { prediction: 45.0, outcome })
+  later = predicted_at(45.0, [40.0, 41.0, 49.0, 50.0])
   tally = minutes(1).audit(later).overall
   expect tally.below == 1 and tally.above == 1
   expect "{tally}" == "2 of 4 covered (50.0%), mean size 8.00"
 }
 
 test "a one-sided size runs from the prediction, which isn't rounded, to the rounded bound" {
-  later = [NumberExample { prediction: 44.5, outcome: 48.125 }]
+  later = [example(44.5, 48.125)]
   expect "{minutes(1, :upper_bound).audit(later).overall}"
     == "1 of 1 covered (100.0%), mean size 4.50"
   expect "{minutes(1, :lower_bound).audit(later).overall}"
