@@ -54,6 +54,17 @@ test "an audit of label sets counts an empty set as a miss" {
   expect counts(audit.overall) == (1, 3) and audit.overall.mean_size() == 1.0
 }
 
+test "an unseen group gets every label in an audit, and a label is never below or above its set" {
+  held_out = [LabelExample { weights: [0.7, 0.3], label: 0, group: "day" }]
+  audit = LabelPredictor.calibrate(held_out, 0.5, :per_group).audit([
+    LabelExample { weights: [0.2, 0.3, 0.5], label: 0, group: "night" },
+    LabelExample { weights: [0.6, 0.4], label: 0, group: "day" },
+  ])
+  expect "{audit.groups["night"]}" == "1 of 1 covered (100.0%), mean size 3.00"
+  expect "{audit.overall}" == "1 of 2 covered (50.0%), mean size 1.50"
+  expect audit.overall.below == 0 and audit.overall.above == 0
+}
+
 test "an audit of nothing has no rate" {
   audit = RangePredictor.calibrate([], 0.9).audit([])
   expect audit.overall.rate() is none and audit.overall.mean_size() is none

@@ -31,6 +31,14 @@ test "weights may be logarithms, and differ in number" {
   expect LabelPredictor.calibrate(examples, 0.6).predict([-1.5, -1.4, -3.0, -0.7]) == [1, 3]
 }
 
+test "a true label that the model ruled out gives an infinite cutoff, from enough examples" {
+  ruled_out = LabelExample { weights: [0.0, -F64.infinity()], label: 1 }
+  predictor = LabelPredictor.calibrate([ruled_out], 0.5)
+  expect predictor.cutoff().score == F64.infinity()
+  expect not predictor.cutoff().has_too_few_examples()
+  expect predictor.predict([-F64.infinity(), -1.0]) == [0, 1]
+}
+
 test "a model that only names its guess gets that guess or every label" {
   examples = true_label_got([1.0, 1.0, 1.0, 0.0])
   expect LabelPredictor.calibrate(examples, 0.6).predict([0.0, 1.0, 0.0]) == [1]

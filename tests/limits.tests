@@ -1,5 +1,7 @@
 // The limits that README.md warns of, with only what a user can call.
-import conformal { LabelExample, LabelPredictor, NumberExample, RangePredictor }
+import conformal {
+  LabelExample, LabelPredictor, NumberExample, RangePredictor, StepChoice, read_step,
+}
 import ../helpers { example }
 
 test "float noise may cost a whole step in dollars, but not in whole cents" {
@@ -25,4 +27,14 @@ test "an end with more digits than a float holds may not print as its multiple" 
   examples = [example(0.0, 0.1)]
   high = RangePredictor.calibrate(examples, 0.5, step: 0.25).predict(1e15).high
   expect high == 1000000000000000.25 and "{high}" == "1000000000000000.2"
+}
+
+fn tried_step(text: Str) -> StepChoice { try read_step(text) }
+
+test "a refusal that's thrown away, by `else none` or by `try`, means no step" {
+  held_out = [example(30.0, 33.75)]
+  by_else = RangePredictor.calibrate(held_out, 0.5, step: read_step("1,000") else none)
+  by_try = RangePredictor.calibrate(held_out, 0.5, step: tried_step("1,000"))
+  expect "{by_else.predict(45.5)}" == "41.75 to 49.25"
+  expect "{by_try.predict(45.5)}" == "41.75 to 49.25"
 }

@@ -44,7 +44,7 @@ test "ten cents print alike, on whichever side of 0.1 their float is" {
     == "1 of 1 covered (100.0%), mean size 0.10"
 }
 
-test "a small size shows two digits, with its sign and where rounding carries" {
+test "a size keeps its sign, and its two digits or places where rounding carries" {
   (size, printed) = each(
     (0.0996, "0.10"),
     (0.0994, "0.099"),
@@ -53,6 +53,9 @@ test "a small size shows two digits, with its sign and where rounding carries" {
     (0.000999, "0.0010"),
     (-0.05, "-0.050"),
     (-0.0996, "-0.10"),
+    (0.996, "1.00"),
+    (99.996, "100.00"),
+    (-0.996, "-1.00"),
   )
   predictor = RangePredictor.calibrate([example(0.0, size)], 0.5, shape: :upper_bound)
   text = "{predictor.audit([example(0.0, 0.0)]).overall}"

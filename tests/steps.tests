@@ -35,6 +35,11 @@ test "an end moves outward even if the inner multiple is nearer, so no outcome i
   expect minutes(1000).predict(30.0).has(33.75)
 }
 
+test "ends that are both below zero move outward too" {
+  predictor = RangePredictor.calibrate([example(0.0, 0.3)], 0.5, step: 0.25)
+  expect "{predictor.predict(-1.1)}" == "-1.5 to -0.75"
+}
+
 test "a step works in every shape" {
   expect minutes(1, :upper_bound).predict(45.0) == Range { low: -F64.infinity(), high: 49.0 }
   expect minutes(1, :lower_bound).predict(44.5) == Range { low: 48.0, high: F64.infinity() }
@@ -67,6 +72,18 @@ test "a one-sided size runs from the prediction, which isn't rounded, to the rou
     == "1 of 1 covered (100.0%), mean size 4.50"
   expect "{minutes(1, :lower_bound).audit(later).overall}"
     == "1 of 1 covered (100.0%), mean size -3.50"
+}
+
+test "a step, a bound, spreads and groups all work together, in ranges and in an audit" {
+  held_out = [example(100.0, 110.0, "a", spread: 4.0), example(100.0, 90.0, "b", spread: 8.0)]
+  predictor = RangePredictor.calibrate(held_out, 0.5, :per_group, :lower_bound, 5)
+  expect "{predictor.predict(52.0, "a", 4.0)}" == "60 to Infinity"
+  expect "{predictor.predict(52.0, "b", 4.0)}" == "45 to Infinity"
+
+  later = [example(52.0, 59.0, "a", spread: 4.0), example(52.0, 45.0, "b", spread: 4.0)]
+  tally = predictor.audit(later).overall
+  expect "{tally}" == "1 of 2 covered (50.0%), mean size -0.50"
+  expect tally.below == 1 and tally.above == 0
 }
 
 test "where floats are further apart than the step, a range stays as it is" {
