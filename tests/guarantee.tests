@@ -1,93 +1,95 @@
-// Tests the promise of coverage from outside, with only what a user can call.
-import conformal {
-  Coverage, Grouping, LabelExample, LabelPredictor, NumberExample, RangePredictor, Share, Tally,
-}
+// Tests what the package promises, on generated examples and with only what a user can call.
+import conformal { Grouping, LabelPredictor, NumberExample, Range, Shape, StepChoice, Tally }
+import ./rows { Percent, Row, Setup, coverage_of, range_for }
 
-type Percent = Int where 1 <= it <= 100
+// Tenths often land on a multiple of these, or on the float beside one.
+const steps: List<StepChoice> = [none, 0.1, 2.5]
 
-// The numbers are small, so that ties are common. They become tenths, which floats have to round.
-data Row { is_north: Bool, first: i8, second: i8 }
+// Most users have no shape or spreads, so a test can try all of its rows that way too.
+fn Setup.simplest(self) -> Setup { Setup { ..self, shape: :symmetric, has_spreads: false } }
 
-fn Row.group(self) -> Text {
-  if @is_north { "north" } else { "south" }
-}
+const no_answers = Tally { example_count: 0, covered: 0, total_size: 0.0 }
 
-fn Row.as_numbers(self) -> NumberExample {
-  NumberExample { prediction: F64(@first) / 10.0, outcome: F64(@second) / 10.0, group: @group() }
-}
-
-fn Row.as_labels(self) -> LabelExample {
-  LabelExample {
-    weights: [F64(@first) / 10.0, F64(@second) / 10.0],
-    label: Int(@first).floor_mod(2),
-    group: @group(),
+fn count_range(edit tally: Tally, range: Range, example: NumberExample, shape: Shape) {
+  tally.example_count += 1
+  tally.covered += Int(range.has(example.outcome))
+  tally.below += Int(example.outcome < range.low)
+  tally.above += Int(example.outcome > range.high)
+  tally.total_size += match shape {
+    :symmetric | :separate_ends => range.high - range.low
+    :upper_bound => range.high - example.prediction
+    :lower_bound => example.prediction - range.low
   }
 }
 
-fn coverage_of(percent: Percent) -> Coverage {
-  Coverage(Share.units(Share(1).units / 100 * percent))
+fn count_set(edit tally: Tally, labels: [Int], true_label: Int) {
+  tally.example_count += 1
+  tally.covered += Int(labels.has(true_label))
+  tally.total_size += F64(labels.size)
 }
 
+// Leaves each row out in turn, and has `count` tally the answer that the others give for it.
+// Returns a tally for each group, or just one if they're pooled.
+//
 // If each row is as likely as any other to be the new one, the chance of being covered is the share
-// of the rows that are covered when all the others are used to calibrate. So this needs no
-// tolerance.
-fn expect_coverage<E>(
-  rows: [Row],
-  percent: Percent,
+// of the rows that are covered here. So the tests need no tolerance.
+fn leave_each_out<E>(
+  all: [Row],
   grouping: Grouping,
-  is_covered: fn([Row], Row) -> Bool fails E,
-) fails E {
-  var covered = List<Row>()
-  for at, row in rows {
-    if is_covered(rows[..at] + rows[at + 1..], row) { covered.push(row) }
+  count: fn(edit Tally, [Row], Row) fails E,
+) -> List<Tally> fails E {
+  var tallies = Map<Text, Tally>()
+  for at, row in all {
+    group = if grouping == :pooled { "" } else { row.group() }
+    count(edit tallies.get_or_insert(group, no_answers), all[..at] + all[at + 1..], row)
   }
 
-  expect covered.size * 100 >= rows.size * percent
-  if grouping == :pooled { return }
-  for group in ["north", "south"] {
-    expect covered.count(row => row.group() == group) * 100
-      >= rows.count(row => row.group() == group) * percent
-  }
+  tallies.values()
 }
 
-test "ranges cover their share of the rows that are left out in turn" (
-  rows: [Row],
-  percent: Percent,
-  grouping: Grouping,
+test "ranges cover their share of the rows that are left out, and separate ends split the misses" (
+  all: [Row],
+  drawn: Setup,
 ) {
-  expect_coverage(rows, percent, grouping, (others, row) => {
-    predictor = RangePredictor.calibrate(others.map(Row.as_numbers), coverage_of(percent), grouping)
-    new = row.as_numbers()
-    predictor.predict(new.prediction, new.group).has(new.outcome)
+  setup = each(drawn, drawn.simplest())
+  step = each(steps)
+  tallies = leave_each_out(all, setup.grouping, (edit tally, others, row) => {
+    predictor = setup.calibrate(others.map(other => setup.in_tenths(other)), step)
+    new = setup.in_tenths(row)
+    count_range(edit tally, range_for(new, predictor), new, setup.shape)
   })
+
+  for tally in tallies {
+    expect tally.covered * 100 >= tally.example_count * setup.percent
+
+    allowed = tally.example_count * (100 - setup.percent)
+    expect (tally.below + tally.above) * 100 <= allowed
+    if setup.shape == :separate_ends { expect 2 * max(tally.below, tally.above) * 100 <= allowed }
+  }
 }
 
 test "sets cover their share of the rows that are left out in turn" (
-  rows: [Row],
+  all: [Row],
   percent: Percent,
   grouping: Grouping,
 ) {
-  expect_coverage(rows, percent, grouping, (others, row) => {
+  tallies = leave_each_out(all, grouping, (edit tally, others, row) => {
     predictor = LabelPredictor.calibrate(others.map(Row.as_labels), coverage_of(percent), grouping)
     new = row.as_labels()
-    predictor.predict(new.weights, new.group).has(new.label)
+    count_set(edit tally, predictor.predict(new.weights, new.group), new.label)
   })
+
+  for tally in tallies { expect tally.covered * 100 >= tally.example_count * percent }
 }
 
-test "an audit agrees with asking for each range" (
-  past: [Row],
-  later: [Row],
-  percent: Percent,
-  grouping: Grouping,
-) {
-  predictor = RangePredictor.calibrate(past.map(Row.as_numbers), coverage_of(percent), grouping)
-  examples = later.map(Row.as_numbers)
+test "an audit agrees with asking for each range" (past: [Row], later: [Row], drawn: Setup) {
+  setup = each(drawn, drawn.simplest())
+  predictor = setup.calibrate(past.map(row => setup.in_tenths(row)), each(steps))
+  examples = later.map(row => setup.in_tenths(row))
   var expected = Map<Text, Tally>()
   for example in examples {
-    range = predictor.predict(example.prediction, example.group)
-    add_answer(edit expected, example.group, range.has(example.outcome), range.high - range.low)
-    expected[example.group].below += Int(example.outcome < range.low)
-    expected[example.group].above += Int(example.outcome > range.high)
+    edit tally = expected.get_or_insert(example.group, no_answers)
+    count_range(edit tally, range_for(example, predictor), example, setup.shape)
   }
 
   expect predictor.audit(examples).groups.entry_list() == expected.entry_list()
@@ -103,16 +105,26 @@ test "an audit agrees with asking for each set" (
   examples = later.map(Row.as_labels)
   var expected = Map<Text, Tally>()
   for example in examples {
-    labels = predictor.predict(example.weights, example.group)
-    add_answer(edit expected, example.group, labels.has(example.label), F64(labels.size))
+    edit tally = expected.get_or_insert(example.group, no_answers)
+    count_set(edit tally, predictor.predict(example.weights, example.group), example.label)
   }
 
   expect predictor.audit(examples).groups.entry_list() == expected.entry_list()
 }
 
-fn add_answer(edit tallies: Map<Text, Tally>, group: Str, is_covered: Bool, size: F64) {
-  edit tally = tallies.get_or_insert(group, Tally { example_count: 0, covered: 0, total_size: 0.0 })
-  tally.example_count += 1
-  tally.covered += Int(is_covered)
-  tally.total_size += size
+test "a range's ends never cross" (past: [Row], new: Row, setup: Setup) {
+  predictor = setup.calibrate(past.map(row => setup.in_tenths(row)), each(steps))
+  range = range_for(setup.in_tenths(new), predictor)
+  expect range.low <= range.high
+}
+
+test "higher coverage never lowers a total size" (past: [Row], later: [Row], setup: Setup) {
+  step = each(steps)
+  held_out = past.map(row => setup.in_tenths(row))
+  examples = later.map(row => setup.in_tenths(row))
+  tight =
+    Setup { ..setup, percent: setup.percent.ceil_div(2) }.calibrate(held_out, step).audit(examples)
+  loose = setup.calibrate(held_out, step).audit(examples)
+  expect tight.overall.total_size <= loose.overall.total_size
+  for group, tally in tight.groups { expect tally.total_size <= loose.groups[group].total_size }
 }
