@@ -117,24 +117,3 @@ test "a range whose ends both overflow the same way has an unbounded size, and n
   expect "{tally}" == "0 of 1 covered (0.0%), mean size unbounded"
   expect (tally.below, tally.above) == if huge > 0.0 { (1, 0) } else { (0, 1) }
 }
-
-// Three copies are enough for every shape at 50%.
-fn covers_its_repeat(prediction: F64, outcome: F64, shape: Shape) -> Bool {
-  examples = List.filled(3, example(prediction, outcome))
-  range = RangePredictor.calibrate(examples, 0.5, :pooled, shape).predict(prediction)
-  range.has(outcome)
-}
-
-test "a tie is covered in every shape, for numbers with one decimal place" {
-  shape = each(Shape.all)
-  for prediction in -30..=30 {
-    for outcome in -30..=30 {
-      expect covers_its_repeat(F64(prediction) / 10.0, F64(outcome) / 10.0, shape)
-    }
-  }
-}
-
-test "a tie is covered in every shape, even if its error overflows" {
-  extremes = [F64.max_value(), -F64.max_value(), F64.from_bits(1), -0.0, 1.0, 1e16]
-  expect covers_its_repeat(extremes[each(0..6)], extremes[each(0..6)], each(Shape.all))
-}

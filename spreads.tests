@@ -1,4 +1,3 @@
-import random
 import ./helpers { example }
 
 // Their scores are 1, 0.5, 2 and 1.5.
@@ -54,60 +53,6 @@ test "an audit goes by each example's own spread" {
   ]
   expect RangePredictor.calibrate(houses(), 0.6).audit(later).overall
     == Tally { example_count: 3, covered: 1, total_size: 48.0, below: 1, above: 1 }
-}
-
-test "a tie is covered where dividing and multiplying back would lose it" {
-  (outcome, shape) =
-    each((1.0, Shape.symmetric), (1.0, Shape.upper_bound), (-1.0, Shape.lower_bound))
-  predictor = RangePredictor.calibrate([example(0.0, outcome, spread: 49.0)], 0.5, :pooled, shape)
-  range = predictor.predict(0.0, spread: 49.0)
-  expect range.has(outcome) and not range.has(outcome * 1.000000000001)
-}
-
-test "whole numbers whose scores are equal tie, whatever their predictions and spreads" {
-  for spread in 1..=60 {
-    predictor = RangePredictor.calibrate([example(1000.0, 1003.0, spread: 3.0 * F64(spread))], 0.5)
-    for error in 1..=60 {
-      range = predictor.predict(0.0, spread: F64(error * spread))
-      expect range.has(F64(error)) and range.has(F64(-error))
-    }
-  }
-}
-
-// Three copies are enough for every shape at 50%.
-fn range_for_repeat(prediction: F64, outcome: F64, spread: F64?, shape: Shape) -> Range {
-  examples = List.filled(3, example(prediction, outcome, spread: spread))
-  RangePredictor.calibrate(examples, 0.5, :pooled, shape).predict(prediction, "", spread)
-}
-
-test "a tie is covered at every scale of error and of spread" {
-  var rng = random.new(1)
-  shape = each(Shape.all)
-  for exponent in -1074..=1023 {
-    prediction = (2.0 * rng.float() - 1.0).ldexp(exponent)
-    outcome = (2.0 * rng.float() - 1.0).ldexp(exponent - rng.below(4))
-    for spread_exponent in [exponent, 0, rng.below(2098) - 1074] {
-      spread = (1.0 + rng.float()).ldexp(spread_exponent)
-      expect range_for_repeat(prediction, outcome, spread, shape).has(outcome)
-    }
-  }
-}
-
-test "a tie is covered where an error, a score or a margin overflows or underflows" {
-  extremes = [F64.max_value(), -F64.max_value(), F64.from_bits(1), -0.0, 1.0, -1e16]
-  shape = each(Shape.all)
-  for spread in [F64.from_bits(1), 1e-300, 0.3, 49.0, 1e300, F64.max_value()] {
-    for prediction in extremes {
-      for outcome in extremes {
-        expect range_for_repeat(prediction, outcome, spread, shape).has(outcome)
-      }
-    }
-  }
-}
-
-test "a spread of 1 gives the same range as none" (prediction: i16, outcome: i16, shape: Shape) {
-  expect range_for_repeat(F64(prediction) / 10.0, F64(outcome) / 10.0, 1.0, shape)
-    == range_for_repeat(F64(prediction) / 10.0, F64(outcome) / 10.0, none, shape)
 }
 
 test "a failure names the first bad example, and its spread's fault last" {

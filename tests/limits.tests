@@ -12,6 +12,13 @@ test "float noise may cost a whole step in dollars, but not in whole cents" {
   expect "{RangePredictor.calibrate(cents, 0.5, step: 1).predict(500.0)}" == "490 to 510"
 }
 
+test "errors that are equal as decimals needn't tie as floats" {
+  smaller = example(0.0, 0.7)
+  larger = example(0.2, 0.9)
+  expect not RangePredictor.calibrate([smaller], 0.5).predict(0.2).has(0.9)
+  expect RangePredictor.calibrate([larger], 0.5).predict(0.0).has(0.7)
+}
+
 test "an outcome that's as far off as a held-out one may miss from another prediction" {
   predictor = RangePredictor.calibrate([example(0.1, 1.1)], 0.5)
   expect predictor.predict(0.1).has(1.1)
