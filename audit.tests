@@ -43,6 +43,32 @@ test "a total size that's too large for a float is infinite" {
   expect predictor.audit(List.filled(2, example(0.0, 1.0))).overall.mean_size() == F64.infinity()
 }
 
+test "a negative total stops at the lowest float, and an unbounded range still outweighs it" {
+  huge = example(1e308, 0.0, "a")
+  predictor = RangePredictor.calibrate([huge], 0.5, :per_group, :upper_bound)
+  var later: List<NumberExample> = [huge, huge]
+  expect predictor.audit(later).overall.total_size == F64.min_value()
+
+  later.insert(each(0..=2), example(0.0, 0.0, "b"))
+  expect "{predictor.audit(later).overall}" == "3 of 3 covered (100.0%), mean size unbounded"
+}
+
+test "a negative size stops at the lowest float before it's added to the others" {
+  (shape, huge) = each((Shape.upper_bound, 1e308), (Shape.lower_bound, -1e308))
+  held_out = [example(0.0, huge, "loose"), example(huge, 0.0, "tight")]
+  audit = RangePredictor.calibrate(held_out, 0.5, :per_group, shape)
+    .audit([example(0.0, 0.0, "loose"), example(-huge, 0.0, "tight")])
+  expect audit.groups["tight"].total_size == F64.min_value()
+  expect audit.overall.total_size == 1e308 + F64.min_value()
+}
+
+test "a total that has stopped rises from there, and an infinite one stays so" {
+  (loose, tight) = (example(0.0, 1e308, "loose"), example(1e308, 0.0, "tight"))
+  predictor = RangePredictor.calibrate([loose, tight], 0.5, :per_group, :upper_bound)
+  expect predictor.audit([tight, tight, loose]).overall.total_size == F64.min_value() + 1e308
+  expect predictor.audit([loose, loose, tight]).overall.total_size == F64.infinity()
+}
+
 test "an audit of label sets counts an empty set as a miss" {
   predictor = LabelPredictor.calibrate([LabelExample { weights: [0.6, 0.4], label: 1 }], 0.5)
   audit = predictor.audit([
@@ -88,26 +114,4 @@ test "an audit refuses a bad example, and doesn't count it as a miss" {
 test "a rate is the share that was covered, and not the share that was missed" {
   tally = Tally { example_count: 4_000_000, covered: 3_000_000, total_size: 10_000_000.0 }
   expect tally.rate() == 0.75 and tally.mean_size() == 2.5
-}
-
-test "a tally prints its counts, rate and mean size" {
-  tally = Tally { example_count: 3, covered: 2, total_size: 4.0 }
-  expect "{tally}" == "2 of 3 covered (66.6%), mean size 1.33"
-  expect "{Tally { ..tally, total_size: F64.infinity() }}".ends_with("mean size unbounded")
-  expect "{Tally { example_count: 0, covered: 0, total_size: 0.0 }}" == "no examples"
-}
-
-test "a tally with a miss never prints as 100%" {
-  expect "{Tally { example_count: 4023, covered: 4022, total_size: 0.0 }}".contains("(99.9%)")
-}
-
-test "narrow ranges aren't printed as having no width" {
-  predictor = RangePredictor.calibrate([example(0.0, 0.002)], 0.5)
-  expect "{predictor.audit([example(0.0, 0.001)]).overall}"
-    == "1 of 1 covered (100.0%), mean size 0.0040"
-}
-
-test "a size only gets more than two decimal places if it needs them" {
-  expect [0.0, 12.0, 0.1, 0.094, 0.01, 0.006, 2.5e-200].map(size_text)
-    == ["0.00", "12.00", "0.10", "0.094", "0.010", "0.0060", "2.5e-200"]
 }

@@ -1,23 +1,79 @@
-// Reads back each number that the package prints, and compares it with the number that it's for.
-import conformal { Range, Tally }
+// Tests how tallies and ranges are printed, by cases and by reading the numbers back.
+import conformal { Range, RangePredictor, Tally }
 import random
+import ../helpers { example }
 
-// Returns a few positive floats at each exponent, since a model may work in any unit.
-fn sizes_at_every_scale() -> List<F64> {
-  var rng = random.new(1), sizes = List<F64>()
-  for exponent in -1074..=1023 {
-    for _ in 0..5 { sizes.push((1.0 + rng.float()).ldexp(exponent)) }
-  }
-
-  sizes
+test "a tally prints its counts, rate and mean size" {
+  tally = Tally { example_count: 3, covered: 2, total_size: 4.0 }
+  expect "{tally}" == "2 of 3 covered (66.6%), mean size 1.33"
+  expect "{Tally { ..tally, total_size: F64.infinity() }}".ends_with("mean size unbounded")
+  expect "{Tally { example_count: 0, covered: 0, total_size: 0.0 }}" == "no examples"
 }
 
-test "a printed mean size is within 5% of the real one, at every scale" {
-  for size in sizes_at_every_scale() {
-    text = "{Tally { example_count: 1, covered: 1, total_size: size }}"
-    printed = text.words().last()?.to_float() else panic("a tally ends with its mean size")
-    expect 0.95 <= printed / size <= 1.05
+test "a tally with a miss never prints as 100%" {
+  expect "{Tally { example_count: 4023, covered: 4022, total_size: 0.0 }}".contains("(99.9%)")
+}
+
+test "a printed percentage is the most tenths that the rate reaches" {
+  for example_count in 1..=200 {
+    for covered in 0..=example_count {
+      text = "{Tally { example_count, covered, total_size: 0.0 }}"
+      [_, percent, _] = text.split_in(ascii_set("(%")).list() else panic("it has one percentage")
+      tenths = percent.replace(".", "").to_int() else panic("a percentage is a number")
+      expect tenths * example_count <= covered * 1000 < (tenths + 1) * example_count
+    }
   }
+}
+
+fn printed_size(total_size: F64, example_count: Size = 1) -> Text {
+  text = "{Tally { example_count, covered: 0, total_size }}"
+  text.words().last() else panic("a tally ends with its mean size")
+}
+
+test "narrow ranges aren't printed as having no width" {
+  predictor = RangePredictor.calibrate([example(0.0, 0.002)], 0.5)
+  expect "{predictor.audit([example(0.0, 0.001)]).overall}"
+    == "1 of 1 covered (100.0%), mean size 0.0040"
+}
+
+test "a size only gets more than two decimal places if it needs them" {
+  expect [0.0, 12.0, 0.1, 0.094, 0.01, 0.006, 2.5e-200].map(size => printed_size(size))
+    == ["0.00", "12.00", "0.10", "0.094", "0.010", "0.0060", "2.5e-200"]
+}
+
+test "ten cents print alike, on whichever side of 0.1 their float is" {
+  cents = RangePredictor.calibrate([example(0.0, 0.048)], 0.5, step: 0.01)
+  price = each(19.99, 0.3)
+  expect "{cents.audit([example(price, price)]).overall}"
+    == "1 of 1 covered (100.0%), mean size 0.10"
+}
+
+test "a size keeps its sign, and its two digits or places where rounding carries" {
+  (size, printed) = each(
+    (0.0996, "0.10"),
+    (0.0994, "0.099"),
+    (0.096, "0.096"),
+    (0.00996, "0.010"),
+    (0.000999, "0.0010"),
+    (-0.05, "-0.050"),
+    (-0.0996, "-0.10"),
+    (0.996, "1.00"),
+    (99.996, "100.00"),
+    (-0.996, "-1.00"),
+  )
+  predictor = RangePredictor.calibrate([example(0.0, size)], 0.5, shape: :upper_bound)
+  text = "{predictor.audit([example(0.0, 0.0)]).overall}"
+  expect text.words().last() == printed
+}
+
+// Returns a few positive floats at each exponent, since a model may work in any unit.
+fn floats_at_every_scale() -> List<F64> {
+  var rng = random.new(1), floats = List<F64>()
+  for exponent in -1074..=1023 {
+    for _ in 0..5 { floats.push((1.0 + rng.float()).ldexp(exponent)) }
+  }
+
+  floats
 }
 
 // Returns the floats around each power of ten, and around where two digits round up to it.
@@ -33,13 +89,8 @@ fn sizes_near_a_carry() -> List<F64> {
   sizes
 }
 
-fn printed_size(total_size: F64, example_count: Size = 1) -> Text {
-  text = "{Tally { example_count, covered: 0, total_size }}"
-  text.words().last() else panic("a tally ends with its mean size")
-}
-
 test "a size has two places, or under 0.1 exactly two significant digits, and is the nearest such" {
-  for size in sizes_at_every_scale() + sizes_near_a_carry() {
+  for size in floats_at_every_scale() + sizes_near_a_carry() {
     text = printed_size(size)
     if text.has('e') {
       expect size < 1e-99 and text.to_float() == size
@@ -62,7 +113,7 @@ test "a size that's too small for 100 places keeps its exponent, even if it woul
 }
 
 test "a negative size prints as its positive does, after a minus sign" {
-  for size in sizes_at_every_scale() + sizes_near_a_carry() {
+  for size in floats_at_every_scale() + sizes_near_a_carry() {
     expect printed_size(-size) == "-{printed_size(size)}"
   }
 }
@@ -72,20 +123,9 @@ test "a size of zero has no sign, even if it's a negative mean that's too small 
 }
 
 test "a printed range has its exact ends, at every scale" {
-  for size in sizes_at_every_scale() {
-    range = Range { low: -size / 3.0, high: size }
+  for high in floats_at_every_scale() {
+    range = Range { low: -high / 3.0, high }
     text = "{range}"
     expect text.words().filter_map(word => word.to_float()) == [range.low, range.high]
-  }
-}
-
-test "a printed percentage is the most tenths that the rate reaches" {
-  for example_count in 1..=200 {
-    for covered in 0..=example_count {
-      text = "{Tally { example_count, covered, total_size: 0.0 }}"
-      [_, percent, _] = text.split_in(ascii_set("(%")).list() else panic("it has one percentage")
-      tenths = percent.replace(".", "").to_int() else panic("a percentage is a number")
-      expect tenths * example_count <= covered * 1000 < (tenths + 1) * example_count
-    }
   }
 }

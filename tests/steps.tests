@@ -74,6 +74,15 @@ test "a one-sided size runs from the prediction, which isn't rounded, to the rou
     == "1 of 1 covered (100.0%), mean size -3.50"
 }
 
+test "sizes of both signs cancel out, and are taken after the step" {
+  predictor = RangePredictor.calibrate([example(30.0, 29.75)], 0.5, shape: :upper_bound, step: 1)
+  expect predictor.predict(45.25).high == 45.0 and predictor.predict(45.75).high == 46.0
+
+  audit = predictor.audit([example(45.25, 45.0, "a"), example(45.75, 47.0, "b")])
+  expect audit.groups["a"].mean_size() == -0.25 and audit.groups["b"].mean_size() == 0.25
+  expect "{audit.overall}" == "1 of 2 covered (50.0%), mean size 0.00"
+}
+
 test "a step, a bound, spreads and groups all work together, in ranges and in an audit" {
   held_out = [example(100.0, 110.0, "a", spread: 4.0), example(100.0, 90.0, "b", spread: 8.0)]
   predictor = RangePredictor.calibrate(held_out, 0.5, :per_group, :lower_bound, 5)
