@@ -8,4 +8,5 @@ must only panic explicitly
 import ./multiples { Multiples }
 import ./rounding { divide_up, multiply_up }
 
-part audit, coverage, cutoff, faults, groups, labels, ranges, scores, shapes, spreads, steps
+part audit, coverage, cutoff, faults, groups, labels
+part numbers, range_audit, range_predictor, ranges, scores, shapes, spreads, steps

@@ -1,4 +1,4 @@
-import ./helpers { example, predicted_at }
+import ./helpers { predicted_at }
 
 test "a range reaches as far as the error at the rank, on both sides" {
   examples = predicted_at(100.0, [103.0, 99.0, 96.0, 102.0])
@@ -30,34 +30,4 @@ test "a range with just one infinite end isn't unbounded" {
 test "a perfect model gets a single point" {
   expect RangePredictor.calibrate(predicted_at(100.0, [100.0]), 0.5).predict(3.0)
     == Range { low: 3.0, high: 3.0 }
-}
-
-test "numbers that aren't finite are refused" {
-  expect RangePredictor.calibrate(predicted_at(100.0, [101.0, F64.nan()]), 0.5) fails BadExample {
-    index: 1,
-    fault: :not_a_number,
-  }
-
-  expect RangePredictor.calibrate([example(F64.infinity(), 1.0)], 0.5) fails BadExample {
-    index: 0,
-    fault: :infinite,
-  }
-
-  predictor = RangePredictor.calibrate(predicted_at(100.0, [101.0]), 0.5)
-  expect predictor.predict(F64.nan()) fails :not_a_number
-  expect predictor.predict(-F64.infinity()) fails :infinite
-}
-
-test "a failure names the first bad example, and its prediction's fault before its outcome's" {
-  (prediction, outcome, fault) = each(
-    (F64.nan(), F64.infinity(), Fault.not_a_number),
-    (-F64.infinity(), F64.nan(), Fault.infinite),
-    (1.0, F64.infinity(), Fault.infinite),
-  )
-  examples = predicted_at(100.0, [101.0])
-    + [example(prediction, outcome)]
-    + predicted_at(100.0, [102.0, F64.nan()])
-  expected = BadExample { index: 1, fault }
-  expect RangePredictor.calibrate(examples, 0.5, each(Grouping.all)) fails expected
-  expect RangePredictor.calibrate([], 0.5).audit(examples) fails expected
 }
