@@ -5,13 +5,13 @@ part of conformal
 // Counts how often later outcomes were in their ranges. Don't use the calibration examples, which
 // always look good. It fails as `calibrate` does, or if the spreads don't match the held-out ones.
 pub fn RangePredictor.audit(self, examples: [NumberExample]) -> Audit fails BadExample {
-  spec expected = @has_spreads else starts_with_spread(examples)
-  claim succeeds == examples.all(e => e.is_valid() and (e.spread is not none) == expected)
-  claim if fails bad { is_first_bad(bad, examples.map(e => e.fault(expected))) }
+  spec rule = @spread_rule.decided_by(examples)
+  claim succeeds == examples.all(e => e.is_valid() and rule.allows(e.spread))
+  claim if fails bad { is_first_bad(bad, examples.map(e => e.fault(rule))) }
   claim if succeeds { is_audit(result, examples.map(e => @judge(e))) }
   claim if succeeds { result.adds_up() }
 
-  check_number_examples(examples, @has_spreads else starts_with_spread(examples))
+  _ = check_number_examples(examples, @spread_rule)
   verdicts = examples.map(example => @judge(example))
   audit = Audit.of(verdicts)
   proof every_verdict_is_counted(audit, verdicts)

@@ -2,12 +2,11 @@
 
 part of conformal
 
-// Turns a model's predictions into ranges. It keeps none of the examples. `has_spreads` is none
-// if there weren't any. Every range is then unbounded, with or without a spread. `multiples` is
-// none if there's no step.
+// Turns a model's predictions into ranges. It keeps none of the examples. `multiples` is none if
+// there's no step.
 pub type RangePredictor {
   cutoffs: ShapeCutoffs,
-  has_spreads: Bool?,
+  spread_rule: SpreadRule,
   internal multiples: Multiples?,
 }
 
@@ -27,15 +26,15 @@ pub fn RangePredictor.calibrate(
   spec is_unmixed = examples.all(e => e.spread is none) or examples.all(e => e.spread is not none)
   claim succeeds == (examples.all(e => e.is_valid()) and is_unmixed)
   claim if fails bad {
-    is_first_bad(bad, examples.map(e => e.fault(starts_with_spread(examples))))
+    is_first_bad(bad, examples.map(e => e.fault(SpreadRule.undecided.decided_by(examples))))
   }
 
   claim if succeeds {
     result.shape() == shape
       and (result.multiples is none) == (step is none)
       and identical(result.multiples, (step else none).map(size => Multiples.new(size)))
-      and (result.has_spreads is none) == examples.is_empty()
-      and every e in examples { result.has_spreads == (e.spread is not none) }
+      and (result.spread_rule == :undecided) == examples.is_empty()
+      and every e in examples { result.spread_rule.allows(e.spread) }
   }
 
   claim if succeeds {
@@ -64,11 +63,10 @@ pub fn RangePredictor.calibrate(
     }
   }
 
-  has_spreads = starts_with_spread(examples)
-  check_number_examples(examples, has_spreads)
+  spread_rule = check_number_examples(examples, :undecided)
   RangePredictor {
     cutoffs: ShapeCutoffs.pick(examples, coverage, grouping, shape),
-    has_spreads: if examples.is_empty() { none } else { has_spreads },
+    spread_rule,
     multiples: if step is some(some(size)) { Multiples.new(size) } else { none },
   }
 }
@@ -123,9 +121,8 @@ internal spec fn RangePredictor.cutoff_on(self, side: Side, group: Str) -> Cutof
 // It fails if that doesn't match, if a number is NaN or infinite, or if the spread isn't positive.
 pub fn RangePredictor.predict(self, prediction: F64, group: Str = "", spread: F64? = none) -> Range
     fails Fault {
-  spec is_matched = @has_spreads is none or @has_spreads == (spread is not none)
-  claim succeeds == (prediction.is_finite() and is_usable(spread) and is_matched)
-  claim if fails fault { first_fault(prediction, spread, is_matched) == fault }
+  claim succeeds == (prediction.is_finite() and is_usable(spread) and @spread_rule.allows(spread))
+  claim if fails fault { first_fault(prediction, spread, @spread_rule) == fault }
   claim if succeeds { identical(result, @range_for(prediction, group, spread)) }
   claim if succeeds {
     below = @lower_cutoff(group).map(cutoff => margin_for(cutoff.score, spread))
@@ -135,9 +132,7 @@ pub fn RangePredictor.predict(self, prediction: F64, group: Str = "", spread: F6
     identical(result, Range { low, high }.rounded_to(@multiples))
   }
 
-  needs_spread = @has_spreads else (spread is not none)
-  fault = number_fault(prediction) else spread_fault(spread, needs_spread)
-  if fault is some(found) { fail found }
+  check_prediction(prediction, spread, @spread_rule)
   @range_for(prediction, group, spread)
 }
 
