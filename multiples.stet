@@ -1,15 +1,9 @@
 // Rounds floats down or up to whole multiples of a step.
 
+import ./conformal { Step }
 import ./millionths { floats_keep_order, million, to_float }
 
 part proofs/multiples
-
-// An exact decimal with up to six places.
-pub type Millionths = Decimal(6)
-
-// What a range's ends are rounded to multiples of, such as 1, 0.01 or 1000. It's an exact decimal
-// since floats get some multiples wrong: 35 × 0.01 is 0.35000000000000003 in an F64.
-pub type Step = Millionths where 0 < it <= 1_000_000_000
 
 // By this many steps from zero, floats are further apart than the step.
 const max_steps = 1 << 53

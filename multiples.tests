@@ -16,7 +16,8 @@ fn is_sparse(number: F64, step: Step) -> Bool {
   number.abs().nextafter(infinity) - number.abs() > F64(step)
 }
 
-// A slow model, from the ticket's words. It lists the multiples near a number, by reading decimals.
+// A slow model that lists the multiples near a number. A multiple is the float that its decimal is
+// read as, or any float where those are further apart than the step.
 fn multiples_near(number: F64, step: Step) -> List<F64> {
   floats = [number.nextafter(-infinity), number, number.nextafter(infinity)]
   var near = floats.filter(float => is_sparse(float, step))

@@ -20,7 +20,7 @@ pub fn RangePredictor.calibrate(
   shape: Shape = :symmetric,
   step: StepChoice = none,
 ) -> RangePredictor fails BadExample {
-  // `setting.map(read_step)` gives this for a bad text, and it mustn't pass for no step.
+  // A step that was refused mustn't pass for no step.
   require step is not some(none)
 
   spec is_unmixed = examples.all(e => e.spread is none) or examples.all(e => e.spread is not none)
@@ -31,8 +31,7 @@ pub fn RangePredictor.calibrate(
 
   claim if succeeds {
     result.shape() == shape
-      and (result.multiples is none) == (step is none)
-      and identical(result.multiples, (step else none).map(size => Multiples.new(size)))
+      and identical(result.multiples, multiples_for(step))
       and (result.spread_rule == :undecided) == examples.is_empty()
       and every e in examples { result.spread_rule.allows(e.spread) }
   }
@@ -67,7 +66,7 @@ pub fn RangePredictor.calibrate(
   RangePredictor {
     cutoffs: ShapeCutoffs.pick(examples, coverage, grouping, shape),
     spread_rule,
-    multiples: if step is some(some(size)) { Multiples.new(size) } else { none },
+    multiples: multiples_for(step),
   }
 }
 
