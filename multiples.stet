@@ -1,7 +1,7 @@
 // Rounds floats down or up to whole multiples of a step.
 
 import ./conformal { Step }
-import ./millionths { floats_keep_order, million, to_float }
+import ./nearest_float { floats_keep_order, million, to_float }
 
 part proofs/multiples
 
@@ -10,7 +10,7 @@ const max_steps = 1 << 53
 
 type StepCount = Int where -max_steps <= it <= max_steps
 
-// Floats that are `sparse_from` or more in size are further apart than the step, so each of them
+// Floats that are `sparse_from` or more from zero are further apart than the step, so each of them
 // counts as a multiple.
 pub type Multiples { step: Step, sparse_from: F64 }
   claim 0.0 < to_float(i128(max_steps / 2) * @step.units) <= @sparse_from
@@ -78,6 +78,8 @@ pub fn Multiples.round_down(self, number: F64) -> F64 {
     if other > count { multiples_keep_order(self, count + 1, other) }
   }
 
+  // `-sparse_from` counts as a multiple, though it needn't be a whole number of steps. So for a
+  // number just above it, it may be closer than the step below.
   max(@nth(count), -@sparse_from)
 }
 

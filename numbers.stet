@@ -3,7 +3,7 @@
 part of conformal
 
 // A prediction that the model made for something it wasn't trained on, and what really happened.
-// `spread` is your guess at the size of its error, such as a standard deviation.
+// `spread` is your guess at how far off it may be, such as a standard deviation.
 pub data NumberExample { prediction: F64, outcome: F64, group: Text = "", spread: F64? = none }
 
 // What a prediction or an example has to match. Spreads are `required` if the held-out examples had

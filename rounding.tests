@@ -72,9 +72,9 @@ test "each result is the smallest float that's enough, at every scale" {
 }
 
 test "each result is the smallest float that's enough, at the ends of the floats" {
-  sizes = [F64.from_bits(1), F64.from_bits(3), F64.smallest_normal(), 0.5, 3.0, F64.max_value()]
-  for number in sizes[..] + [0.0] {
-    for spread in sizes {
+  extremes = [F64.from_bits(1), F64.from_bits(3), F64.smallest_normal(), 0.5, 3.0, F64.max_value()]
+  for number in extremes[..] + [0.0] {
+    for spread in extremes {
       expect_rounded_up(number, spread)
       expect_rounded_up(-number, spread)
     }

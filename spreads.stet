@@ -1,4 +1,4 @@
-// A spread is a user's guess at the size of one prediction's error. Errors are divided by it, and
+// A spread is a user's guess at how far off one prediction may be. Errors are divided by it, and
 // cutoffs are multiplied by it.
 
 part of conformal

@@ -9,7 +9,7 @@ test "a count becomes the float that its decimal is read as" (count: Count) {
   expect_as_written(count)
 }
 
-test "so it does at every size, on both sides of zero" {
+test "so it does at every magnitude, on both sides of zero" {
   var rng = random.new(1)
   for bits in 0..=103 {
     for _ in 0..100 {

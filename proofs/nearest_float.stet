@@ -1,27 +1,27 @@
 // Why a larger count never becomes a smaller float.
 
-part of millionths
+part of nearest_float
 
 pub proof fn floats_keep_order(small: Count, large: Count) {
   require small <= large
   claim to_float(small) <= to_float(large)
 
   if small >= 0 {
-    sizes_keep_order(small, large)
+    magnitudes_keep_order(small, large)
   } else if large < 0 {
-    sizes_keep_order(-large, -small)
+    magnitudes_keep_order(-large, -small)
   } else {
-    sizes_keep_order(0, -small)
-    sizes_keep_order(0, large)
+    magnitudes_keep_order(0, -small)
+    magnitudes_keep_order(0, large)
   }
 }
 
-proof fn sizes_keep_order(small: Count, large: Count) {
+proof fn magnitudes_keep_order(small: Count, large: Count) {
   require 0 <= small <= large
-  claim size_to_float(small) <= size_to_float(large)
+  claim magnitude_to_float(small) <= magnitude_to_float(large)
 
-  if large > (1 << 33) * million {
-    first = divide_to_odd(max(small, (1 << 33) * million))
+  if large > max_small_count {
+    first = divide_to_odd(max(small, max_small_count))
     second = divide_to_odd(large)
     mixed_numbers_keep_order(
       Int(first / max_exact),
@@ -29,10 +29,10 @@ proof fn sizes_keep_order(small: Count, large: Count) {
       Int(second / max_exact),
       Int(second % max_exact),
     )
-    if small <= (1 << 33) * million {
+    if small <= max_small_count {
       // The two ways of dividing meet at 2^33, which is 4 × 2^31.
       mixed_numbers_keep_order(4, 0, Int(second / max_exact), Int(second % max_exact))
-      prove size_to_float(small) <= 8589934592.0
+      prove magnitude_to_float(small) <= 8589934592.0
     } else {
       low = mixed_number(Int(first / max_exact), Int(first % max_exact))
       high = mixed_number(Int(second / max_exact), Int(second % max_exact))
@@ -55,5 +55,5 @@ proof fn mixed_numbers_keep_order(whole: Int, part: Int, next_whole: Int, next_p
 
 proof fn scaling_keeps_order(small: F64, large: F64) {
   require small <= large
-  claim small * F64(1 << 31) <= large * F64(1 << 31)
+  claim small * rescale <= large * rescale
 }
