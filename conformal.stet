@@ -10,3 +10,4 @@ import ./rounding { divide_up, multiply_up }
 
 part audit, coverage, cutoff, faults, groups, labels
 part numbers, range_audit, range_predictor, ranges, scores, shapes, spreads, steps
+part proofs/scores

@@ -52,7 +52,7 @@ pub fn higher_coverage_never_shrinks_a_range(
 
 // The scores that decide a group's cutoff on one side.
 spec fn scores_on(side: Side, examples: [NumberExample], grouping: Grouping, group: Text) -> [F64] {
-  examples.filter(e => grouping == :pooled or e.group == group).map(e => e.score_on(side))
+  examples.filter(e => grouping == :pooled or e.group == group).map(e => e.spec_score(side))
 }
 
 // A looser range never looks tighter. Returns the audits of the same examples at both coverages.
@@ -301,7 +301,7 @@ pub fn only_an_outlier_misses_its_set(
 
 // A range is of no use if it's wider than it has to be. Take any margin that's narrower than the
 // cutoff: too few outcomes were closer than that to their predictions. This goes by plain
-// distances, so it doesn't depend on how an error is rounded. It's for examples with no spreads.
+// errors, so it doesn't depend on how an error is rounded. It's for examples with no spreads.
 pub fn no_narrower_margin_would_do(
   examples: [NumberExample],
   coverage: Coverage,
@@ -316,7 +316,12 @@ pub fn no_narrower_margin_would_do(
   claim if succeeds {
     every side: Side {
       if shape.has(side) and margin < result.cutoff_on(side, group).score {
-        not reaches(peers.count(e => e.distance(side) < margin), peers.size, coverage, shape)
+        not reaches(
+          peers.count(e => e.spec_plain_error(side) < margin),
+          peers.size,
+          coverage,
+          shape,
+        )
       }
     }
   }
@@ -324,7 +329,7 @@ pub fn no_narrower_margin_would_do(
   predictor = RangePredictor.calibrate(examples, coverage, grouping, shape, step)
   prove every side: Side {
     if shape.has(side) and margin < predictor.cutoff_on(side, group).score {
-      not reaches(peers.count(e => e.distance(side) < margin), peers.size, coverage, shape)
+      not reaches(peers.count(e => e.spec_plain_error(side) < margin), peers.size, coverage, shape)
     }
   } by {
     too_few_are_closer(peers, side, predictor.cutoff_on(side, group), margin, coverage, shape)
@@ -374,7 +379,7 @@ pub fn other_groups_never_change_a_range(
     cutoff_is_unique(
       first.cutoff_on(side, group),
       second.cutoff_on(side, group),
-      own.map(e => e.score_on(side)),
+      own.map(e => e.spec_score(side)),
       coverage,
       shape,
     )
@@ -565,12 +570,12 @@ fn left_out_miss(
       examples,
       at,
       x => grouping == :pooled or x.group == group,
-      x => x.score_on(side),
+      x => x.spec_score(side),
       predictor.cutoff_on(side, group),
       coverage,
       shape,
     )
-    higher_score_reaches(new, side, new.score_on(side), predictor.cutoff_on(side, group).score)
+    higher_score_reaches(new, side, new.spec_score(side), predictor.cutoff_on(side, group).score)
   }
 
   proof sides_make_the_range(predictor, NumberExample { ..new, group })

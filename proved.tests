@@ -31,7 +31,7 @@ test "a label is left out once enough true labels had more weight" {
   expect not only_an_outlier_misses_its_set(examples, 0.5, :pooled, [0.6, 0.4], 1, "")
 }
 
-test "a cutoff is no wider than the distance at its rank" {
+test "a cutoff is no wider than the error at its rank" {
   examples = predicted_at(0.0, [1.0, -2.0, 3.0])
   expect no_narrower_margin_would_do(examples, 0.5, :pooled, 1.9, "").cutoff().score == 2.0
 }

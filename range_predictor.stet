@@ -43,7 +43,7 @@ pub fn RangePredictor.calibrate(
         if shape.has(side) {
           is_shape_cutoff(
             result.cutoff_on(side, group),
-            peers.map(e => e.score_on(side)),
+            peers.map(e => e.spec_score(side)),
             coverage,
             shape,
           )
@@ -56,7 +56,7 @@ pub fn RangePredictor.calibrate(
     every side: Side {
       if shape.has(side) {
         every e in examples {
-          side.allows(e.prediction, margin_for(e.score_on(side), e.spread), e.outcome)
+          side.allows(e.prediction, margin_for(e.spec_score(side), e.spread), e.outcome)
         }
       }
     }

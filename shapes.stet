@@ -69,14 +69,14 @@ fn pick_side(
   proved require every e in examples { e.is_valid() }
   claim every group: Text {
     peers = examples.filter(e => grouping == :pooled or e.group == group)
-    is_shape_cutoff(result.for_group(group), peers.map(e => e.score_on(side)), coverage, shape)
+    is_shape_cutoff(result.for_group(group), peers.map(e => e.spec_score(side)), coverage, shape)
   }
 
   claim every e in examples {
-    side.allows(e.prediction, margin_for(e.score_on(side), e.spread), e.outcome)
+    side.allows(e.prediction, margin_for(e.spec_score(side), e.spread), e.outcome)
   }
 
   scored = examples.map(example => example.scored(side))
-  proof scores_are_of_peers(examples, scored, grouping, e => e.group, e => e.score_on(side))
+  proof scores_are_of_peers(examples, scored, grouping, e => e.group, e => e.spec_score(side))
   Cutoffs.pick(scored, coverage, grouping, shape)
 }

@@ -162,12 +162,17 @@ proof fn too_few_are_closer(
   shape: Shape,
 ) {
   require every e in peers { e.is_valid() and e.spread is none }
-  require is_shape_cutoff(cutoff, peers.map(e => e.score_on(side)), coverage, shape),
+  require is_shape_cutoff(cutoff, peers.map(e => e.spec_score(side)), coverage, shape),
     margin < cutoff.score
-  claim not reaches(peers.count(e => e.distance(side) < margin), peers.size, coverage, shape)
+  claim not reaches(
+    peers.count(e => e.spec_plain_error(side) < margin),
+    peers.size,
+    coverage,
+    shape,
+  )
 
   prove every e in peers {
-    if e.distance(side) < margin { e.score_on(side) < cutoff.score }
+    if e.spec_plain_error(side) < margin { e.spec_score(side) < cutoff.score }
   }
 }
 
@@ -182,7 +187,7 @@ spec fn is_outlier_on(
   shape: Shape,
 ) -> Bool {
   (grouping == :pooled or e.group == group)
-    and is_outlier(e.score_on(side), scores_on(side, examples, grouping, group), coverage, shape)
+    and is_outlier(e.spec_score(side), scores_on(side, examples, grouping, group), coverage, shape)
 }
 
 spec fn outliers_among(
