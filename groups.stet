@@ -6,6 +6,12 @@ part of conformal
 // With `per_group`, it holds in each group, and each needs enough examples of its own.
 pub type Grouping = pooled | per_group
 
+// Says whether an example in `its_group` is one of a group's peers, which are the examples that
+// decide that group's cutoff.
+internal spec fn is_peer(its_group: Text, group: Text, grouping: Grouping) -> Bool {
+  grouping == :pooled or its_group == group
+}
+
 // All that calibration needs to know about an example.
 data Scored { group: Str, score: F64 }
 
@@ -34,7 +40,7 @@ proof fn scores_are_of_peers<T: Exact>(
   }
 
   claim every group: Text {
-    peers = examples.filter(e => grouping == :pooled or group_of(e) == group)
+    peers = examples.filter(e => is_peer(group_of(e), group, grouping))
     identical(scores_for(group, scored, grouping), peers.map(score_of))
   }
 

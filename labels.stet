@@ -21,7 +21,7 @@ pub fn LabelPredictor.calibrate(
   claim if fails bad { is_first_bad(bad, examples.map(e => e.fault())) }
   claim if succeeds {
     every group: Text {
-      peers = examples.filter(e => grouping == :pooled or e.group == group)
+      peers = examples.filter(e => is_peer(e.group, group, grouping))
       is_cutoff(result.cutoff(group), peers.map(e => -e.true_weight()), coverage)
     }
   }

@@ -2,7 +2,7 @@
 // This isn't a `pub module`, so the package's users can't import it.
 import ./conformal {
   Audit, Coverage, Grouping, LabelExample, LabelPredictor, NumberExample, Range, RangePredictor,
-  Cutoff, Shape, Side, Step, StepChoice, Tally, Verdict, cutoff_of, is_audit, is_cutoff,
+  Cutoff, Shape, Side, Step, StepChoice, Tally, Verdict, cutoff_of, is_audit, is_cutoff, is_peer,
   is_shape_cutoff, is_tally, is_usable, margin_for, total_size_of,
 }
 import ./multiples { Multiples }
@@ -52,7 +52,7 @@ pub fn higher_coverage_never_shrinks_a_range(
 
 // The scores that decide a group's cutoff on one side.
 spec fn scores_on(side: Side, examples: [NumberExample], grouping: Grouping, group: Text) -> [F64] {
-  examples.filter(e => grouping == :pooled or e.group == group).map(e => e.spec_score(side))
+  examples.filter(e => is_peer(e.group, group, grouping)).map(e => e.spec_score(side))
 }
 
 // A looser range never looks tighter. Returns the audits of the same examples at both coverages.
@@ -124,7 +124,15 @@ pub fn higher_coverage_never_removes_a_label(
 
   at_lower = LabelPredictor.calibrate(examples, lower, grouping)
   at_higher = LabelPredictor.calibrate(examples, higher, grouping)
-  prove at_lower.cutoff(group).score <= at_higher.cutoff(group).score
+  spec scores = examples.filter(e => is_peer(e.group, group, grouping)).map(e => -e.true_weight())
+  proof cutoff_rises(
+    at_lower.cutoff(group),
+    at_higher.cutoff(group),
+    scores,
+    lower,
+    higher,
+    :symmetric,
+  )
 
   fewer = at_lower.predict(weights, group)
   more = at_higher.predict(weights, group)
@@ -146,7 +154,7 @@ pub fn too_few_examples_give_an_unbounded_range(
   spread: F64? = none,
   step: StepChoice = none,
 ) -> Range {
-  spec count = examples.count(e => grouping == :pooled or e.group == group)
+  spec count = examples.count(e => is_peer(e.group, group, grouping))
   claim if succeeds and are_too_few(count, coverage, shape) {
     result.low == -F64.infinity() and result.high == F64.infinity()
   }
@@ -170,7 +178,7 @@ pub fn too_few_examples_give_every_label(
   weights: [F64],
   group: Text,
 ) -> List<Int> {
-  spec count = examples.count(e => grouping == :pooled or e.group == group)
+  spec count = examples.count(e => is_peer(e.group, group, grouping))
   claim if succeeds and are_too_few(count, coverage, :symmetric) {
     every label in 0..weights.size { result.has(label) }
   }
@@ -279,8 +287,7 @@ pub fn only_an_outlier_misses_its_set(
   group: Text,
 ) -> Bool {
   require 0 <= label < weights.size
-  spec scores =
-    examples.filter(e => grouping == :pooled or e.group == group).map(e => -e.true_weight())
+  spec scores = examples.filter(e => is_peer(e.group, group, grouping)).map(e => -e.true_weight())
   spec smaller = scores.count(score => not (-weights[label] <= score))
   claim if succeeds {
     result != reaches(smaller, scores.size, coverage, :symmetric)
@@ -312,7 +319,7 @@ pub fn no_narrower_margin_would_do(
   step: StepChoice = none,
 ) -> RangePredictor {
   require examples.all(e => e.spread is none)
-  spec peers = examples.filter(e => grouping == :pooled or e.group == group)
+  spec peers = examples.filter(e => is_peer(e.group, group, grouping))
   claim if succeeds {
     every side: Side {
       if shape.has(side) and margin < result.cutoff_on(side, group).score {
@@ -424,7 +431,7 @@ pub fn enough_left_out_labels_are_covered(
   grouping: Grouping,
   group: Text,
 ) -> Int {
-  spec peers = examples.filter(e => grouping == :pooled or e.group == group)
+  spec peers = examples.filter(e => is_peer(e.group, group, grouping))
   claim if succeeds { result * full_units >= peers.size * coverage.units }
   claim if succeeds { result <= peers.size }
 
@@ -435,9 +442,9 @@ pub fn enough_left_out_labels_are_covered(
 
   var covered = 0
   for at, new in examples {
-    invariant covered <= examples[..at].count(e => grouping == :pooled or e.group == group)
+    invariant covered <= examples[..at].count(e => is_peer(e.group, group, grouping))
     invariant covered >= examples[..at].count(
-      e => (grouping == :pooled or e.group == group)
+      e => is_peer(e.group, group, grouping)
         and not is_outlier(-e.true_weight(), scores, coverage, :symmetric)
     )
 
@@ -446,7 +453,7 @@ pub fn enough_left_out_labels_are_covered(
     proof is_within_cutoff_of_others(
       examples,
       at,
-      e => grouping == :pooled or e.group == group,
+      e => is_peer(e.group, group, grouping),
       e => -e.true_weight(),
       predictor.cutoff(group),
       coverage,
@@ -467,7 +474,7 @@ pub fn enough_left_out_outcomes_are_covered(
   shape: Shape = :symmetric,
   step: StepChoice = none,
 ) -> Int {
-  spec peers = examples.filter(e => grouping == :pooled or e.group == group)
+  spec peers = examples.filter(e => is_peer(e.group, group, grouping))
   claim if succeeds { result * full_units >= peers.size * coverage.units }
   claim if succeeds { result <= peers.size }
 
@@ -486,7 +493,7 @@ pub fn few_left_out_outcomes_miss(
   shape: Shape,
   step: StepChoice = none,
 ) -> (Size, Size, Size) {
-  spec peers = examples.filter(e => grouping == :pooled or e.group == group)
+  spec peers = examples.filter(e => is_peer(e.group, group, grouping))
   spec allowed = peers.size * (full_units - coverage.units)
   claim if succeeds {
     result.0 == peers.size and (result.1 + result.2) * full_units <= allowed
@@ -504,7 +511,7 @@ pub fn few_left_out_outcomes_miss(
 
   var count = 0, below = 0, above = 0
   for at, new in examples {
-    invariant count == examples[..at].count(e => grouping == :pooled or e.group == group)
+    invariant count == examples[..at].count(e => is_peer(e.group, group, grouping))
     invariant if shape == :symmetric {
       below + above
         <= outliers_among(examples[..at], examples, :both, coverage, grouping, group, shape)
@@ -536,7 +543,7 @@ fn left_out_miss(
   shape: Shape,
   step: StepChoice,
 ) -> (Bool, Bool) {
-  proved require 0 <= at < examples.size, grouping == :pooled or examples[at].group == group
+  proved require 0 <= at < examples.size, is_peer(examples[at].group, group, grouping)
   spec e = examples[at]
   claim if succeeds and shape == :symmetric {
     not (result.0 and result.1)
@@ -569,7 +576,7 @@ fn left_out_miss(
     is_within_cutoff_of_others(
       examples,
       at,
-      x => grouping == :pooled or x.group == group,
+      x => is_peer(x.group, group, grouping),
       x => x.spec_score(side),
       predictor.cutoff_on(side, group),
       coverage,

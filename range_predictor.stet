@@ -38,7 +38,7 @@ pub fn RangePredictor.calibrate(
 
   claim if succeeds {
     every group: Text {
-      peers = examples.filter(e => grouping == :pooled or e.group == group)
+      peers = examples.filter(e => is_peer(e.group, group, grouping))
       every side: Side {
         if shape.has(side) {
           is_shape_cutoff(

@@ -68,7 +68,7 @@ fn pick_side(
 ) -> Cutoffs {
   proved require every e in examples { e.is_valid() }
   claim every group: Text {
-    peers = examples.filter(e => grouping == :pooled or e.group == group)
+    peers = examples.filter(e => is_peer(e.group, group, grouping))
     is_shape_cutoff(result.for_group(group), peers.map(e => e.spec_score(side)), coverage, shape)
   }
 

@@ -41,16 +41,16 @@ proof fn enough_are_not_outliers(scores: [F64], coverage: Coverage, shape: Shape
 proof fn is_within_cutoff_of_others<T: Exact>(
   examples: [T],
   at: Int,
-  is_peer: fn(T) -> Bool,
+  is_among_peers: fn(T) -> Bool,
   score_of: fn(T) -> F64,
   cutoff: Cutoff,
   coverage: Coverage,
   shape: Shape,
 ) {
-  require 0 <= at < examples.size, is_peer(examples[at]), not score_of(examples[at]).is_nan()
+  require 0 <= at < examples.size, is_among_peers(examples[at]), not score_of(examples[at]).is_nan()
 
-  spec others = (examples[..at] + examples[at + 1..]).filter(is_peer).map(score_of)
-  spec scores = examples.filter(is_peer).map(score_of)
+  spec others = (examples[..at] + examples[at + 1..]).filter(is_among_peers).map(score_of)
+  spec scores = examples.filter(is_among_peers).map(score_of)
   spec score = score_of(examples[at])
 
   require is_shape_cutoff(cutoff, others, coverage, shape)

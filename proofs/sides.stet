@@ -186,7 +186,7 @@ spec fn is_outlier_on(
   group: Text,
   shape: Shape,
 ) -> Bool {
-  (grouping == :pooled or e.group == group)
+  is_peer(e.group, group, grouping)
     and is_outlier(e.spec_score(side), scores_on(side, examples, grouping, group), coverage, shape)
 }
 
@@ -212,7 +212,7 @@ proof fn few_are_outliers(
 ) {
   require every e in examples { e.is_valid() }
 
-  spec count = examples.count(e => grouping == :pooled or e.group == group)
+  spec count = examples.count(e => is_peer(e.group, group, grouping))
   claim reaches(
     count - outliers_among(examples, examples, side, coverage, grouping, group, shape),
     count - 1,
