@@ -8,7 +8,7 @@ import ./conformal {
 import ./multiples { Multiples }
 import ./rounding { multiplying_up_keeps_order }
 
-part proofs/left_out, proofs/sides, proofs/sizes, proofs/steps
+part proofs/cutoffs, proofs/left_out, proofs/sides, proofs/sizes, proofs/steps
 
 // The number of units in a coverage of 1. The laws don't take this from the code that they judge.
 const full_units = Coverage(1).units
@@ -31,21 +31,7 @@ pub fn higher_coverage_never_shrinks_a_range(
   at_higher = RangePredictor.calibrate(examples, higher, grouping, shape, step)
   narrow = at_lower.predict(prediction, group, spread)
   wide = at_higher.predict(prediction, group, spread)
-  prove every side: Side {
-    if shape.has(side) {
-      at_lower.cutoff_on(side, group).score <= at_higher.cutoff_on(side, group).score
-    }
-  } by {
-    cutoff_rises(
-      at_lower.cutoff_on(side, group),
-      at_higher.cutoff_on(side, group),
-      scores_on(side, examples, grouping, group),
-      lower,
-      higher,
-      shape,
-    )
-  }
-
+  proof every_cutoff_rises(at_lower, at_higher, examples, lower, higher, grouping, group)
   proof higher_cutoffs_widen(at_lower, at_higher, prediction, group, spread)
   wide.low <= narrow.low and narrow.high <= wide.high
 }
@@ -78,21 +64,7 @@ pub fn higher_coverage_never_lowers_a_mean_size(
   tight = at_lower.audit(later)
   loose = at_higher.audit(later)
   prove every new in later { at_lower.judge(new).size <= at_higher.judge(new).size } by {
-    prove every side: Side {
-      if shape.has(side) {
-        at_lower.cutoff_on(side, new.group).score <= at_higher.cutoff_on(side, new.group).score
-      }
-    } by {
-      cutoff_rises(
-        at_lower.cutoff_on(side, new.group),
-        at_higher.cutoff_on(side, new.group),
-        scores_on(side, examples, grouping, new.group),
-        lower,
-        higher,
-        shape,
-      )
-    }
-
+    every_cutoff_rises(at_lower, at_higher, examples, lower, higher, grouping, new.group)
     higher_cutoffs_raise_a_size(at_lower, at_higher, new)
   }
 
@@ -194,28 +166,6 @@ spec fn reaches(part: Int, count: Int, coverage: Coverage, shape: Shape) -> Bool
   } else {
     part * full_units >= (count + 1) * coverage.units
   }
-}
-
-// Take a test that only gets easier as the score rises. The cutoff fails it just when enough of the
-// scores do.
-proof fn cutoff_decides(
-  cutoff: Cutoff,
-  scores: [F64],
-  coverage: Coverage,
-  shape: Shape,
-  passes: fn(F64) -> Bool,
-) {
-  require is_shape_cutoff(cutoff, scores, coverage, shape), passes(F64.infinity())
-  require every s in scores {
-    if passes(cutoff.score) {
-      passes(s) or s < cutoff.score
-    } else {
-      not (passes(s) and s <= cutoff.score)
-    }
-  }
-
-  claim passes(cutoff.score)
-    != reaches(scores.count(s => not passes(s)), scores.size, coverage, shape)
 }
 
 // This is why the coverage holds. If a new example is drawn like the others, it's as likely to take
@@ -343,21 +293,6 @@ pub fn no_narrower_margin_would_do(
   }
 
   predictor
-}
-
-// The same scores have only one cutoff.
-proof fn cutoff_is_unique(
-  first: Cutoff,
-  second: Cutoff,
-  scores: [F64],
-  coverage: Coverage,
-  shape: Shape,
-) {
-  require is_shape_cutoff(first, scores, coverage, shape),
-    is_shape_cutoff(second, scores, coverage, shape)
-  claim first.score == second.score
-
-  prove first.rank == second.rank
 }
 
 // Other groups' examples can be added, removed or changed, and this group is told the same.
@@ -531,63 +466,6 @@ pub fn few_left_out_outcomes_miss(
   }
 
   (count, below, above)
-}
-
-// Leaves one example out, and returns whether it fell below its range, and whether above.
-fn left_out_miss(
-  examples: [NumberExample],
-  at: Int,
-  coverage: Coverage,
-  grouping: Grouping,
-  group: Text,
-  shape: Shape,
-  step: StepChoice,
-) -> (Bool, Bool) {
-  proved require 0 <= at < examples.size, is_peer(examples[at].group, group, grouping)
-  spec e = examples[at]
-  claim if succeeds and shape == :symmetric {
-    not (result.0 and result.1)
-      and if result.0 or result.1 {
-        is_outlier_on(:both, e, examples, coverage, grouping, group, shape)
-      } else {
-        true
-      }
-  }
-
-  claim if succeeds and shape != :symmetric and result.0 {
-    shape.has(:lower) and is_outlier_on(:lower, e, examples, coverage, grouping, group, shape)
-  }
-
-  claim if succeeds and shape != :symmetric and result.1 {
-    shape.has(:upper) and is_outlier_on(:upper, e, examples, coverage, grouping, group, shape)
-  }
-
-  new = examples[at]
-  _ = RangePredictor.calibrate([new], coverage, grouping, shape)  // This checks its score.
-  predictor =
-    RangePredictor.calibrate(examples[..at] + examples[at + 1..], coverage, grouping, shape, step)
-  range = predictor.predict(new.prediction, group, new.spread)
-  prove every side: Side {
-    if shape.has(side) {
-      is_within(new, side, predictor.cutoff_on(side, group).score)
-        or is_outlier_on(side, new, examples, coverage, grouping, group, shape)
-    }
-  } by {
-    is_within_cutoff_of_others(
-      examples,
-      at,
-      x => is_peer(x.group, group, grouping),
-      x => x.spec_score(side),
-      predictor.cutoff_on(side, group),
-      coverage,
-      shape,
-    )
-    higher_score_reaches(new, side, new.spec_score(side), predictor.cutoff_on(side, group).score)
-  }
-
-  proof sides_make_the_range(predictor, NumberExample { ..new, group })
-  is_below = not (range.low <= new.outcome)
-  (is_below, not is_below and not (new.outcome <= range.high))
 }
 
 // Returns the ranges that the same call gets with no step and with this one.

@@ -1,4 +1,5 @@
-// The counting that leads from ranks to a rate of coverage, for any kind of example and score.
+// The counting that leads from ranks to a rate of coverage: first for any kind of example and
+// score, and then for the sides of a range.
 
 part of proved
 
@@ -63,4 +64,109 @@ proof fn is_within_cutoff_of_others<T: Exact>(
   prove if cutoff.score < score {
     others.count(s => s <= cutoff.score) <= others.count(s => s < score)
   }
+}
+
+// Says whether an example is one of the group's, and an outlier among them on this side.
+spec fn is_outlier_on(
+  side: Side,
+  e: NumberExample,
+  examples: [NumberExample],
+  coverage: Coverage,
+  grouping: Grouping,
+  group: Text,
+  shape: Shape,
+) -> Bool {
+  is_peer(e.group, group, grouping)
+    and is_outlier(e.spec_score(side), scores_on(side, examples, grouping, group), coverage, shape)
+}
+
+spec fn outliers_among(
+  done: [NumberExample],
+  examples: [NumberExample],
+  side: Side,
+  coverage: Coverage,
+  grouping: Grouping,
+  group: Text,
+  shape: Shape,
+) -> Int {
+  done.count(e => is_outlier_on(side, e, examples, coverage, grouping, group, shape))
+}
+
+proof fn few_are_outliers(
+  examples: [NumberExample],
+  side: Side,
+  coverage: Coverage,
+  grouping: Grouping,
+  group: Text,
+  shape: Shape,
+) {
+  require every e in examples { e.is_valid() }
+
+  spec count = examples.count(e => is_peer(e.group, group, grouping))
+  claim reaches(
+    count - outliers_among(examples, examples, side, coverage, grouping, group, shape),
+    count - 1,
+    coverage,
+    shape,
+  )
+
+  scores = scores_on(side, examples, grouping, group)
+  enough_are_not_outliers(scores, coverage, shape)
+}
+
+// Leaves one example out, and returns whether it fell below its range, and whether above.
+fn left_out_miss(
+  examples: [NumberExample],
+  at: Int,
+  coverage: Coverage,
+  grouping: Grouping,
+  group: Text,
+  shape: Shape,
+  step: StepChoice,
+) -> (Bool, Bool) {
+  proved require 0 <= at < examples.size, is_peer(examples[at].group, group, grouping)
+  spec e = examples[at]
+  claim if succeeds and shape == :symmetric {
+    not (result.0 and result.1)
+      and if result.0 or result.1 {
+        is_outlier_on(:both, e, examples, coverage, grouping, group, shape)
+      } else {
+        true
+      }
+  }
+
+  claim if succeeds and shape != :symmetric and result.0 {
+    shape.has(:lower) and is_outlier_on(:lower, e, examples, coverage, grouping, group, shape)
+  }
+
+  claim if succeeds and shape != :symmetric and result.1 {
+    shape.has(:upper) and is_outlier_on(:upper, e, examples, coverage, grouping, group, shape)
+  }
+
+  new = examples[at]
+  _ = RangePredictor.calibrate([new], coverage, grouping, shape)  // This checks its score.
+  predictor =
+    RangePredictor.calibrate(examples[..at] + examples[at + 1..], coverage, grouping, shape, step)
+  range = predictor.predict(new.prediction, group, new.spread)
+  prove every side: Side {
+    if shape.has(side) {
+      is_within(new, side, predictor.cutoff_on(side, group).score)
+        or is_outlier_on(side, new, examples, coverage, grouping, group, shape)
+    }
+  } by {
+    is_within_cutoff_of_others(
+      examples,
+      at,
+      x => is_peer(x.group, group, grouping),
+      x => x.spec_score(side),
+      predictor.cutoff_on(side, group),
+      coverage,
+      shape,
+    )
+    higher_score_reaches(new, side, new.spec_score(side), predictor.cutoff_on(side, group).score)
+  }
+
+  proof sides_make_the_range(predictor, NumberExample { ..new, group })
+  is_below = not (range.low <= new.outcome)
+  (is_below, not is_below and not (new.outcome <= range.high))
 }

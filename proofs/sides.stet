@@ -2,20 +2,40 @@
 
 part of proved
 
-proof fn cutoff_rises(
-  first: Cutoff,
-  second: Cutoff,
-  scores: [F64],
+proof fn every_cutoff_rises(
+  first: RangePredictor,
+  second: RangePredictor,
+  examples: [NumberExample],
   lower: Coverage,
   higher: Coverage,
-  shape: Shape,
+  grouping: Grouping,
+  group: Text,
 ) {
-  require lower <= higher
-  require is_shape_cutoff(first, scores, lower, shape),
-    is_shape_cutoff(second, scores, higher, shape)
-  claim first.score <= second.score
+  spec shape = first.shape()
 
-  prove first.rank <= second.rank
+  require lower <= higher
+  require every side: Side {
+    scores = scores_on(side, examples, grouping, group)
+    if shape.has(side) {
+      is_shape_cutoff(first.cutoff_on(side, group), scores, lower, shape)
+        and is_shape_cutoff(second.cutoff_on(side, group), scores, higher, shape)
+    }
+  }
+
+  claim every side: Side {
+    if shape.has(side) {
+      first.cutoff_on(side, group).score <= second.cutoff_on(side, group).score
+    }
+  } by {
+    cutoff_rises(
+      first.cutoff_on(side, group),
+      second.cutoff_on(side, group),
+      scores_on(side, examples, grouping, group),
+      lower,
+      higher,
+      shape,
+    )
+  }
 }
 
 // Says that a higher score never moves an end inward.
@@ -174,52 +194,4 @@ proof fn too_few_are_closer(
   prove every e in peers {
     if e.spec_plain_error(side) < margin { e.spec_score(side) < cutoff.score }
   }
-}
-
-// Says whether an example is one of the group's, and an outlier among them on this side.
-spec fn is_outlier_on(
-  side: Side,
-  e: NumberExample,
-  examples: [NumberExample],
-  coverage: Coverage,
-  grouping: Grouping,
-  group: Text,
-  shape: Shape,
-) -> Bool {
-  is_peer(e.group, group, grouping)
-    and is_outlier(e.spec_score(side), scores_on(side, examples, grouping, group), coverage, shape)
-}
-
-spec fn outliers_among(
-  done: [NumberExample],
-  examples: [NumberExample],
-  side: Side,
-  coverage: Coverage,
-  grouping: Grouping,
-  group: Text,
-  shape: Shape,
-) -> Int {
-  done.count(e => is_outlier_on(side, e, examples, coverage, grouping, group, shape))
-}
-
-proof fn few_are_outliers(
-  examples: [NumberExample],
-  side: Side,
-  coverage: Coverage,
-  grouping: Grouping,
-  group: Text,
-  shape: Shape,
-) {
-  require every e in examples { e.is_valid() }
-
-  spec count = examples.count(e => is_peer(e.group, group, grouping))
-  claim reaches(
-    count - outliers_among(examples, examples, side, coverage, grouping, group, shape),
-    count - 1,
-    coverage,
-    shape,
-  )
-
-  scores = scores_on(side, examples, grouping, group)
-  enough_are_not_outliers(scores, coverage, shape)
 }
