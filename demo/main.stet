@@ -15,12 +15,13 @@ fn show_ranges(edit rng: Rng) {
   held_out = List.filled_by(5000, _ => delivery(edit rng))
   later = List.filled_by(5000, _ => delivery(edit rng))
   for grouping in Grouping.all {
-    predictor = RangePredictor.calibrate(held_out, 0.9, grouping)
-    audit = predictor.audit(later)
+    // This audits the unrounded ranges, since rounding outward would flatter the coverage.
+    audit = RangePredictor.calibrate(held_out, 0.9, grouping).audit(later)
     Console.print("Deliveries at 90%, {grouping.name}: {audit.overall}")
+
+    whole_minutes = RangePredictor.calibrate(held_out, 0.9, grouping, step: 1)
     for area, tally in audit.groups {
-      range = predictor.predict(45.0, area)
-      Console.print("  {area}: 45 becomes {range.low.floor()} to {range.high.ceil()}; {tally}")
+      Console.print("  {area}: 45 becomes {whole_minutes.predict(45.0, area)}; {tally}")
     }
   }
 }
@@ -37,9 +38,9 @@ fn show_label_sets(edit rng: Rng) {
 }
 
 fn delivery(edit rng: Rng) -> NumberExample {
-  (group, spread) = if rng.chance(0.8) { ("city", 2.0) } else { ("country", 10.0) }
+  (group, noise) = if rng.chance(0.8) { ("city", 2.0) } else { ("country", 10.0) }
   prediction = 40.0 + 20.0 * rng.float()
-  NumberExample { prediction, outcome: prediction + spread * rng.normal(), group }
+  NumberExample { prediction, outcome: prediction + noise * rng.normal(), group }
 }
 
 fn sighting(edit rng: Rng) -> LabelExample {
