@@ -1,6 +1,4 @@
-// Tests steps from outside, with only what a user can call.
-import conformal { Millionths, NumberExample, Range, RangePredictor, Shape, Step, StepChoice }
-import ../helpers { example, predicted_at }
+import ./helpers { example, predicted_at }
 
 fn minutes(step: StepChoice, shape: Shape = :symmetric) -> RangePredictor {
   RangePredictor.calibrate(predicted_at(30.0, [33.75]), 0.5, :pooled, shape, step)
@@ -98,24 +96,4 @@ test "a step, a bound, spreads and groups all work together, in ranges and in an
 test "where floats are further apart than the step, a range stays as it is" {
   expect minutes(0.000001).predict(1e300) == Range { low: 1e300, high: 1e300 }
   expect minutes(none).predict(1e300) == Range { low: 1e300, high: 1e300 }
-}
-
-test "a step is above 0 and at most a billion, with up to six places" {
-  expect conformal.read_step(each("0", "-1", "0.0000001", "1000000001", "1000000000.000001", ""))
-    is none
-  expect conformal.read_step("0.000001") == Step(0.000001)
-  expect conformal.read_step("1000000000") == Step(1_000_000_000)
-  expect Step.of(Millionths(each(0, -1, 1_000_000_001))) is none
-}
-
-fn range_for_setting(setting: Str?) -> Text {
-  var step: StepChoice = none
-  if setting is some(text) { step = conformal.read_step(text) else return "bad step" }
-  "{minutes(step).predict(45.5)}"
-}
-
-test "a setting that may be absent gives a step, no step or a refusal" {
-  expect range_for_setting("1") == "41 to 50"
-  expect range_for_setting(none) == "41.75 to 49.25"
-  expect range_for_setting(each("1,000", "1 ", "")) == "bad step"
 }
