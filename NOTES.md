@@ -31,7 +31,6 @@ None.
     to calibration doesn't compile, and I can handle it with no panic.
 
 ## Other rules
-- A coverage has up to 18 decimal places.
 - At the power of two where floats get further apart than the step, the gap on one side is still
   within it. That float counts as a multiple too, and so does its negative.
 - Groups are compared by their exact text, so "North" and "north" are two groups. With `:per_group`,
@@ -44,9 +43,8 @@ None.
 - If an example has several faults, a failure names its prediction's, then its outcome's, then its
   spread's. A spread that's a bad number is named as that, even where there should be no spread. A
   NaN weight is named before a true label that has no weight.
-- The first held-out example decides whether there are spreads, for every group, so a mix fails at
-  the first one that differs from it. A predictor that had no examples at all takes a prediction
-  with or without a spread, and in its audits the first example decides.
+- A predictor that had no held-out examples at all takes a prediction with or without a spread. In
+  each of its audits, the first example decides for the rest.
 - A printed tally rounds its percentage down, so it never shows more coverage than there was.
 - A printed mean size has two decimal places, or between 0 and 0.1 exactly two significant digits,
   also where rounding carries. Under about 1e-99, it's printed in full, with an exponent. A negative

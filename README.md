@@ -1,8 +1,10 @@
 # conformal
-Turns any model's single guess into a range, or a set of labels, that's right as often as you ask. You pass it predictions and true outcomes that the model wasn't trained on. It scores how wrong each was and picks a cutoff by rank, which is known as split conformal prediction. It never calls the model, and uses no ports.
+This package turns any model's single guess into a range, or a set of labels, that's right as often as you ask. That share is called the coverage.
+
+You pass it held-out examples, which are predictions and true outcomes that the model wasn't trained on. It scores how wrong each prediction was, and picks one of those scores by its rank as the cutoff. That decides how much a new range or set takes in. This is known as split conformal prediction. The package never calls your model, and uses no ports.
 
 ## Start here
-In your project, run `stet add DIR stats/conformal`, where DIR is this folder. Then:
+In your project, run `stet add DIR stats/conformal`, where DIR is this folder. This program asks for 80% coverage in each group, audits those ranges, and then picks a set of labels. Its comments show what it prints.
 
 ```stet
 import stats/conformal { LabelExample, LabelPredictor, NumberExample, RangePredictor }
@@ -35,10 +37,19 @@ fn main() {
 }
 ```
 
-demo/main.stet is a larger program. It shows a pooled range that covers 91% overall but only 54% of a hard group, and how `:per_group` mends that.
+The country has too few examples to promise 80%, so its range is unbounded. demo/main.stet is a larger program, in which one cutoff for all groups covers 91% overall but only 54% of a hard group, until `:per_group` mends that.
 
-## Shapes
-`calibrate` takes a shape, as in `RangePredictor.calibrate(trips, 0.8, shape: :upper_bound)`. Say that nine trips were each predicted at 30 minutes, and took 28, 29, 30, 31, 32, 34, 37, 42 and 50.
+## What the coverage means
+- **New data has to be drawn like the held-out data.** The model mustn't have been trained or tuned on either, and you mustn't choose a shape or spreads by looking at the held-out outcomes. The package can't check that. An audit of later data shows when the coverage has stopped holding.
+- **It's an average** over both the held-out and the new data, so an audit lands a little above or below it by chance. At 90%, with 1,000 examples of each, it usually lands within three points.
+- **With `:pooled`, the default, it's also an average over the groups.** With `:per_group` it holds in each, and each needs enough examples of its own.
+- **Calibrate again if a model's labels change.** The number of weights isn't checked against the held-out examples, so a label that's added or dropped goes unnoticed.
+
+## Options for ranges
+Shapes, spreads and steps work in any combination, pooled or per group.
+
+### Shapes
+A shape says which ends a range has, as in `RangePredictor.calibrate(trips, 0.8, shape: :upper_bound)`. Say that nine trips were each predicted at 30 minutes, and took 28, 29, 30, 31, 32, 34, 37, 42 and 50.
 
 | Shape | Choose it when | At 0.8, 40 gets | Examples needed for 0.9 |
 |-|-|-|-|
@@ -47,17 +58,10 @@ demo/main.stet is a larger program. It shows a pooled range that covers 91% over
 | `:upper_bound` | You only need "at most this much", as when you plan stock. | -Infinity to 52 | 9 |
 | `:lower_bound` | You only need "at least this much". | 39 to Infinity | 9 |
 
-An upper end's error is the outcome minus the prediction, with its sign, and a lower end's is the reverse. So a cutoff may be negative, and a biased model's range may leave out its own prediction. Choose the shape before you look at the held-out outcomes.
+An upper end's error is the outcome minus the prediction, and a lower end's is the reverse. So a cutoff may be negative, and a biased model's range may leave out its own prediction.
 
-### The size of a bound
-In an audit, an upper bound's size is the bound minus the prediction, and a lower bound's is the prediction minus the bound, after any step. It keeps its sign, so an upper bound of 96 for a prediction of 100 has a size of -4, and a tighter bound has a lower one.
-
-**This size compares bounds around the same predictions, and can't rank two models.** A model that adds 10 to every prediction gets the same upper bounds, with sizes that are 10 lower.
-
-A negative size or total that's too large for a float stops at the lowest finite one. Any unbounded range makes its tally print "unbounded".
-
-## Spreads
-If some predictions are less sure than others, give each a `spread`: your guess at the size of its error, such as a standard deviation or the price itself. A score is then the error divided by the spread, and a new range's margin is the cutoff times its own spread. That works in every shape, pooled or per group.
+### Spreads
+If some predictions are less sure than others, give each a `spread`. That's your guess at how far off it may be, such as a standard deviation or the price itself. A score is then the error divided by the spread, and a new range reaches as far as the cutoff times its own spread.
 
 ```stet
 import stats/conformal { NumberExample, RangePredictor }
@@ -72,19 +76,13 @@ fn main() {
   prices = RangePredictor.calibrate(held_out, 0.6)
   Console.print("{prices.predict(1000.0, spread: 100.0)}")  // 850 to 1150
   Console.print("{prices.predict(20.0, spread: 2.0)}")  // 17 to 23
-
-  at_most = RangePredictor.calibrate(held_out, 0.6, shape: :upper_bound)
-  Console.print("{at_most.predict(1000.0, spread: 100.0)}")  // -Infinity to 1100
 }
 ```
 
-- **Spreads, like predictions, mustn't be fitted to the held-out outcomes.** Work them out from what you'd know before the outcome, in the same way for held-out and new data. A poor guess then still gets the coverage on average, but its ranges fit less well.
-- A spread has to be positive and finite, or the call fails with `:bad_spread`, or `:not_a_number` for a NaN.
-- The held-out examples all have one or none has, and predictions and audits have to match them. Otherwise the call fails with `:missing_spread` or `:unexpected_spread`.
-- Dividing and multiplying by a spread both round up. That leaves an exact end as it is, and may widen another by a few floats.
+Work spreads out from what you'd know before the outcome, in the same way for held-out and new data. A poor guess then still gets the coverage on average, but its ranges fit less well.
 
-## Round numbers
-Give `calibrate` a `step`, such as 1 for minutes, 0.01 for cents or 1000 for house prices, and each finite end is a whole multiple of it. That works in every shape, with or without spreads, pooled or per group.
+### Steps
+For round numbers, give `calibrate` a `step`, such as 1 for minutes or 0.01 for cents. Each finite end is then a whole multiple of it. Predictions, outcomes, spreads and cutoffs aren't rounded.
 
 ```stet
 import stats/conformal { NumberExample, RangePredictor }
@@ -96,28 +94,53 @@ fn main() {
 
   minutes = RangePredictor.calibrate(held_out, 0.5, step: 1)
   Console.print("{minutes.predict(45.5)}")  // 41 to 50
-
-  costs = [NumberExample { prediction: 0.0, outcome: 0.048 }]
-  cents = RangePredictor.calibrate(costs, 0.5, step: 0.01)
-  Console.print("{cents.predict(0.3)}")  // 0.25 to 0.35
 }
 ```
 
-- **The low end goes down and the high end goes up,** even if the other multiple is nearer, so that you keep your coverage. A coarse step gives wider ranges, which may cover more than you asked for. Audits count and size the rounded ranges.
-- A `Step` is an exact decimal, above 0 and at most 1,000,000,000, with up to six places. Any other literal doesn't compile.
-- A multiple is the float that you'd get by writing that decimal, so it prints as 0.35 and never as 0.35000000000000003 or -0. Where floats are further apart than the step, each counts as a multiple. An end with more digits than a float holds may not print as its multiple's decimal: 1000000000000000.25 prints as 1000000000000000.2.
-- An end that's already a multiple stays where it is, but one that's just a float past it moves out to the next. With a step of 0.01, a high end of 0.1 + 0.2, which is 0.30000000000000004, becomes 0.31. So **float noise may cost a whole step:** with prices in dollars and a step of 0.01, about three ranges in ten were too wide. With no spreads, passing whole cents avoids it.
-- Predictions, outcomes, spreads and cutoffs aren't rounded.
+The low end goes down and the high end goes up, even if the other multiple is nearer, so that you keep your coverage. A coarse step gives wider ranges, which may cover more than you asked for.
 
-### A step that's only known as the program runs
-Use `read_step(text)` or `Step.of(decimal)`. Each returns none for a bad step, and handing that straight to `calibrate` doesn't compile, so say what should happen:
+## The calls
+| Call | What it does |
+|-|-|
+| `RangePredictor.calibrate(examples, coverage, grouping = :pooled, shape = :symmetric, step = none)` | Learns from a model that guesses a number. With no spread, a score is the error. |
+| `LabelPredictor.calibrate(examples, coverage, grouping = :pooled)` | Learns from a model that gives each label a weight, such as a probability, a logit or votes. A label is its position from 0, and its score is minus its weight. |
+| `predict(prediction, group = "", spread = none)` | Returns a `Range`, with `low`, `high`, `has(outcome)`, `width()` and `is_unbounded()`. Both ends are included. |
+| `predict(weights, group = "")` | Returns the labels that have enough weight. There may be none. |
+| `audit(examples)` | Returns an `overall` tally, and one for each of the `groups`, even if they were pooled. Each has `covered`, `example_count`, `rate()` and `mean_size()`. For ranges, `below` and `above` count the misses on each side. |
+| `cutoff(group = "")` | Returns the cutoff's `score`, `rank` and `example_count`, and whether it `has_too_few_examples()`. With separate ends, it's the upper end's. |
+| `lower_cutoff(group = "")`, `upper_cutoff(group = "")` | Return the cutoff for that end of a range, or none if the shape leaves it open. |
+| `cutoff_of(scores, coverage)` | Picks a cutoff from scores of your own, where higher is worse. |
+| `rank(example_count, coverage, shape = :symmetric)` | Returns ⌈(example_count + 1) × coverage⌉. Separate ends take (1 + coverage) / 2 in place of the coverage. |
+| `examples_needed(coverage, shape = :symmetric)` | Returns the fewest that aren't too few, such as 19 for 0.95, or none for 1. |
+| `read_coverage(text)`, `read_step(text)` | Read a coverage such as "0.95" or a step such as "0.01", or return none if it's bad. |
+
+### Sizes in an audit
+An audit counts and sizes each range after any step. A set's size is its number of labels, and a range's is its width. But an upper bound's size is the bound minus the prediction, and a lower bound's is the reverse. That keeps its sign, so an upper bound of 96 for a prediction of 100 has a size of -4, and a tighter bound has a lower one.
+
+**A bound's size can't rank two models,** and only compares bounds around the same predictions. A model that adds 10 to every prediction gets the same upper bounds, with sizes that are 10 lower.
+
+## Bad input
+`calibrate`, `audit` and `cutoff_of` fail with a `BadExample`, which has the first bad one's `index` and its `fault`. `predict` fails with just the `Fault`.
+
+| Fault | Cause |
+|-|-|
+| `:not_a_number` | A number is NaN. |
+| `:infinite` | A prediction or an outcome is infinite. |
+| `:no_such_label` | A true label isn't a position in its weights. |
+| `:bad_spread` | A spread is zero, negative or infinite. |
+| `:missing_spread`, `:unexpected_spread` | Only some examples have a spread, or a prediction or an audit doesn't match the held-out ones. |
+
+### A bad coverage or step
+Both are exact decimals, and not floats. A `Coverage` is above 0 and at most 1, with up to 18 places. A `Step` is above 0 and at most 1,000,000,000, with up to six. Any other literal doesn't compile.
+
+If one is only known as the program runs, read it from text, or check a `Share` with `Coverage.of` or a `Millionths` with `Step.of`. Handing the optional answer straight to `calibrate` doesn't compile, so you have to say what a bad one should do:
 
 ```stet
 import stats/conformal { NumberExample, RangePredictor, read_step }
 
 fn main() {
   held_out = [NumberExample { prediction: 30.0, outcome: 33.75 }]
-  for setting in ["1", "1,000"] {
+  for setting in ["1,000", "1"] {
     step = read_step(setting) else {
       Console.print("{setting} isn't a step")  // 1,000 isn't a step
       continue
@@ -129,68 +152,49 @@ fn main() {
 }
 ```
 
-- If there may be no step, keep it in a `StepChoice`, which takes a step or none, as in `var step: StepChoice = none`. A `Step?` won't do, since its none may be a refusal.
-- **Don't write `read_step(text) else none`,** or the same with `Step.of`. That compiles, and turns a bad step into no step.
-- **Don't pass an unchecked decimal, or `setting.map(read_step)`.** Those compile too, and panic if the step is bad.
+If there may be no step, keep it in a `StepChoice`, as in `var step: StepChoice = none`. A `Step?` won't do, since its none may be a refusal.
 
-## The calls
-| Call | What it does |
-|-|-|
-| `RangePredictor.calibrate(examples, coverage, grouping = :pooled, shape = :symmetric, step = none)` | Learns from a model that guesses a number. A score is the error, divided by the spread if there is one. |
-| `LabelPredictor.calibrate(examples, coverage, grouping = :pooled)` | Learns from a model that gives each label a weight, such as a probability, a logit or votes. A label is its position from 0, and a score is minus its weight. |
-| `predict(prediction, group = "", spread = none)` | Returns a `Range`, with `low`, `high`, `has(outcome)`, `width()` and `is_unbounded()`. Both ends are included. |
-| `predict(weights, group = "")` | Returns the labels that have enough weight, in rising order. There may be none. |
-| `audit(examples)` | Returns an `overall` tally, and one for each of the `groups`, even if they were pooled. Each has `covered`, `example_count`, `rate()` and `mean_size()`. For ranges, `below` and `above` count the misses on each side. A set's size is its number of labels, and a range's is its width, unless it's [one-sided](#the-size-of-a-bound). |
-| `cutoff(group = "")` | Returns the cutoff's `score`, `rank` and `example_count`, and whether it `has_too_few_examples()`. With separate ends, it's the upper end's. |
-| `lower_cutoff(group = "")`, `upper_cutoff(group = "")` | Return the cutoff for that end of a range, or none if the shape leaves it open. |
-| `cutoff_of(scores, coverage)` | Picks a cutoff from scores of your own, where higher is worse. |
-| `rank(example_count, coverage, shape = :symmetric)` | Returns ⌈(example_count + 1) × coverage⌉. Separate ends take (1 + coverage) / 2 in place of the coverage. |
-| `examples_needed(coverage, shape = :symmetric)` | Returns the fewest that aren't too few, such as 19 for 0.95, or none for 1. |
-| `read_coverage(text)` | Reads a coverage such as "0.95", or returns none. A coverage is an exact decimal and not a float. |
-| `read_step(text)` | Reads a step such as "0.01", or returns none. `Step.of(decimal)` does the same for a `Millionths`, which is any decimal with six places. |
+These slips do compile, so avoid them:
+- **`read_step(text) else none` turns a bad step into no step.** So does `try read_step(text)` in a function that returns a `StepChoice`, and so does either with `Step.of`.
+- **An unchecked decimal panics** if it's a bad coverage or step, and so does passing `setting.map(read_step)` for a bad text.
 
-`calibrate`, `audit` and `cutoff_of` fail with a `BadExample`, which has the first bad one's `index` and its `fault`. `predict` fails with just the `Fault`.
-
-## What the coverage means
-- **New data has to be drawn like the held-out data,** and the model mustn't have been trained or tuned on either. The package can't check that. An audit of later data shows when it has stopped being true.
-- **It's an average** over both the held-out and the new data, so an audit lands a little above or below it by chance. At 90%, with 1,000 examples of each, it usually lands within three points.
-- **With `:pooled` it's also an average over the groups.** With `:per_group` it holds in each, and each needs enough examples of its own.
+## The limits of floats
 - **Errors that are equal as decimals needn't tie as floats.** With a cutoff of 0.7, the range around 0.2 ends at 0.8999999999999999, and misses 0.9. The coverage still holds. If such ties matter, pass whole numbers, such as cents.
-- **A tie means a tie with the cutoff.** An outcome that's exactly as far off as a held-out one, but from another prediction, may miss by rounding. Calibrated on a prediction of 0.1 whose outcome was 1.1, the range around 1.1 starts at 0.10000000000000009, and misses 0.1.
-- **Calibrate again if a model's labels change.** The number of weights isn't checked against the held-out examples, so a label that's added or dropped goes unnoticed.
+- **Only a tie with the cutoff is sure to be covered.** An outcome that's exactly as far off as a held-out one, but from another prediction, may miss by rounding. Calibrated on a prediction of 0.1 whose outcome was 1.1, the range around 1.1 starts at 0.10000000000000009, and misses 0.1.
+- **A spread may widen a range by a few floats,** since dividing and multiplying by it both round up.
+- **Float noise may cost a whole step.** With a step of 0.01, a high end of 0.1 + 0.2, which is 0.30000000000000004, becomes 0.31. With prices in dollars and that step, about three ranges in ten were too wide. With no spreads, passing whole cents avoids it.
+- **An end with more digits than a float holds may not print as its multiple.** A multiple is the float that you'd get by writing that decimal, so it prints as 0.35 and never as 0.35000000000000003. But 1000000000000000.25 prints as 1000000000000000.2.
+- **A negative size or total that's too large for a float stops at the lowest finite one.** So any unbounded range still makes its tally print "unbounded".
 
 ## What's proved
-These hold for every call that returns, in every shape and with any spreads or step unless they say otherwise. The laws that span several calls are in proved.stet.
-- **The coverage holds.** Take any examples, leave each out in turn, and calibrate on the rest. At least the share that you asked for are in their range or set. With separate ends, neither side takes more than half of the misses that you allowed.
-- **The rank is exact.** With n examples it's ⌈(n + 1) × coverage⌉, or ⌈(n + 1) × (1 + coverage) / 2⌉ for separate ends, and each cutoff is the score at that rank. `examples_needed` and `has_too_few_examples` are exact too.
-- **Too few examples give an unbounded range or every label.** `is_unbounded` is true just when a range runs from minus infinity to infinity.
-- **Higher coverage never shrinks a range or removes a label,** given the same examples.
-- **Higher coverage never lowers the mean size of ranges** in an audit of the same examples, overall or in a group. That mean is never a NaN, and any unbounded range makes it infinite.
-- **With `:per_group`, each group stands alone.** These rules hold in each group, by its own examples. Other groups' examples never change its range or set.
-- **Only an outlier misses.** A label is left out just when enough held-out true labels had more weight. With no step, a finite outcome misses its range just when, on one side, enough held-out scores would each be too small a cutoff to cover it. "Enough" means at least as many as the rank.
-- **A range isn't padded.** Before any step, an end is the prediction plus or minus its cutoff, which is first multiplied by the spread if there is one. Working out an error, dividing by a spread and multiplying by one each give the usual float answer, or the next float up.
-- **A step never loses a covered outcome.** Each end moves outward to the closest multiple, and stays where it is if it's a multiple or infinite. A finite end stays finite, no end is -0, and no cutoff changes. That those multiples are the round decimals that you asked for is only tested.
-- **A set's labels are in rising order,** and none is there twice.
-- **An audit counts what `predict` would have told you.** It counts each example once overall and once in its group, and lists no other groups. It adds up the sizes of those ranges or sets in order, stopping each size and total at the lowest finite float, and `rate()` and `mean_size()` divide by the count. For ranges, `below` counts the outcomes under the low end, and `below`, `above` and `covered` add up to the count.
-- **A forgotten spread never gets a range or an audit.** The held-out examples and the new ones all have one, or none has.
-- **Bad input is refused, and nothing else is.** For `calibrate`, `predict` and `audit`, that's a NaN, an infinite prediction or outcome, a spread that's forgotten, zero, negative or infinite, or a true label that isn't a position in its weights. For `cutoff_of`, it's a NaN. A failure names the first bad example and its fault, but if only some have spreads, which kind counts as bad is only tested.
+These hold for every call that returns, in every shape and with any spreads or step unless they say otherwise. Each says where its claims are.
+- **The coverage holds** (laws/coverage.stet). Take any examples, leave each out in turn, and calibrate on the rest. At least the share that you asked for are in their range or set. With separate ends, neither side takes more than half of the misses that you allowed.
+- **The rank is exact** (coverage.stet, cutoff.stet and each `calibrate`), and each cutoff is the score at that rank. `examples_needed` and `has_too_few_examples` are exact too.
+- **Too few examples give an unbounded range or every label** (laws/too_few.stet, ranges.stet). `is_unbounded` is true just when a range runs from minus infinity to infinity.
+- **Higher coverage never shrinks a range, removes a label or lowers the mean size of ranges** (laws/higher_coverage.stet), given the same examples. That goes for an audit's overall mean and each group's, and neither is ever a NaN.
+- **With `:per_group`, each group stands alone** (laws/groups.stet). These rules hold in each group, by its own examples. Other groups' examples never change its range or set.
+- **Only an outlier misses** (laws/outliers.stet). A label is left out just when enough held-out true labels had more weight. With no step, a finite outcome misses its range just when, on one side, enough held-out scores would each be too small a cutoff to cover it. "Enough" means at least as many as the rank.
+- **A range isn't padded** (laws/padding.stet, range_predictor.stet, scores.stet, rounding.stet). Before any step, an end is the prediction plus or minus its cutoff, which is first multiplied by any spread. Working out an error, dividing by a spread and multiplying by one each give the usual float answer, or the next float up.
+- **A step never loses a covered outcome** (laws/steps.stet). Each end moves outward to the closest multiple, and stays where it is if it's a multiple or infinite. A finite end stays finite, no end is -0, and no cutoff changes.
+- **A forgotten spread never gets a range or an audit** (laws/spreads.stet).
+- **A set's labels are in rising order** (labels.stet), and none is there twice.
+- **An audit counts what `predict` would have told you** (audit.stet, range_audit.stet, labels.stet). It counts each example once overall and once in its group, and lists no other groups. It adds up the sizes in order, stopping each size and total at the lowest float, and any unbounded range makes the total infinite. `rate()` and `mean_size()` divide by the count. For ranges, `below` counts the outcomes under the low end, and `below`, `above` and `covered` add up to the count.
+- **The faults under [Bad input](#bad-input) are refused, and nothing else is** (each `calibrate`, `predict` and `audit`, and `cutoff_of`). A failure names the first bad example and its fault. If only some held-out examples have spreads, those that differ from the first are the bad ones.
 
-`predict`, `audit`, `cutoff_of` and calibrating label sets are proved never to panic. For calibrating ranges, that's proved only with a good step or none, no spreads, and held-out predictions and outcomes of at most 1e59 in size. No index, sum or division in the package can panic, whatever the numbers. None of that covers running out of memory.
+`predict`, `audit`, `cutoff_of` and calibrating label sets are proved never to panic (laws/panics.stet). For calibrating ranges, that's proved only with a good step or none, no spreads, and held-out predictions and outcomes within 1e59 of zero. No index, sum or division in the package can panic, whatever the numbers. None of that covers running out of memory.
 
 ### Where the proofs stop
-- They count examples, and don't speak of chance. The share that's covered when left out is a new example's chance only if it's drawn like the held-out ones, which is up to you.
-- They go by float arithmetic. They say which floats are subtracted, added, multiplied or divided, but not how far that is from the exact answer.
-
-## What's checked on every call
-- Calibrating ranges checks that each held-out example would be in its own range if its score were the cutoff, and panics if rounding has lost it. The proof of coverage relies on that check. With spreads or with numbers above 1e59 in size, that it passes is only tested, at every scale of float.
-- A coverage is above 0 and at most 1, and a step is above 0 and at most 1,000,000,000. Any other literal doesn't compile, but passing a computed decimal that's out of range panics. `read_coverage`, `read_step`, `Coverage.of` and `Step.of` return none instead.
-- A step that was refused inside an optional, as by `setting.map(read_step)`, makes `calibrate` panic.
+- They count examples, and don't speak of chance. The share that's covered when left out is a new example's chance only if it's [drawn like the held-out ones](#what-the-coverage-means).
+- They say which floats are subtracted, added, multiplied or divided, but not how far that is from the exact answer.
+- The proof of coverage for ranges relies on a rule that's checked on every call of `calibrate`. Each held-out example has to be in its own range if its score were the cutoff, or the call panics. With spreads or with numbers beyond 1e59, that the check passes is only tested, at every scale of float.
 
 ## What's only tested
-- The defaults, which are `:pooled`, `:symmetric`, no spread, no step and the group "".
-- That dividing or multiplying by a spread gives the smallest float that's at least the exact answer, and so that exact arithmetic gives exact ends.
-- Which floats are a step's multiples: those that you'd get by writing their decimals, and every float where floats are further apart than the step. That's tested at every scale.
-- That a program which hands on what `read_step` or `Step.of` returns, without handling a refusal, doesn't compile.
-- That the first example decides whether the rest should have spreads.
-- That a range's low end is never above its high end. If it were, the proofs would count an outcome between them only as below.
-- The order of an audit's groups, reading a coverage or a step, and all printed text, including each fault's words.
+- The defaults are `:pooled`, `:symmetric`, no spread, no step and the group "".
+- Dividing or multiplying by a spread gives the smallest float that's at least the exact answer, so exact arithmetic gives exact ends.
+- At every scale, a step's multiples are the floats that you'd get by writing their decimals, and every float where floats are further apart than the step.
+- A program that hands on what `read_step` or `Step.of` returns, without handling a refusal, doesn't compile.
+- A range's low end is never above its high end. If it were, the proofs would count an outcome between them only as below.
+
+The order of an audit's groups, reading a coverage or a step, and all printed text, including each fault's words, are also only tested.
+
+To work on the package, see AGENTS.md for where its code, laws and tests go.
