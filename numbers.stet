@@ -43,9 +43,8 @@ fn check_number_examples(examples: [NumberExample], earlier_rule: SpreadRule) ->
   rule
 }
 
-inline fn check_prediction(prediction: F64, spread: F64?, rule: SpreadRule) fails Fault {
-  fault = number_fault(prediction) else spread_fault(spread, rule)
-  if fault is some(found) { fail found }
+fn prediction_fault(prediction: F64, spread: F64?, rule: SpreadRule) -> Fault? {
+  number_fault(prediction) else spread_fault(spread, rule)
 }
 
 fn number_fault(number: F64) -> Fault? {

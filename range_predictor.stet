@@ -131,7 +131,7 @@ pub fn RangePredictor.predict(self, prediction: F64, group: Str = "", spread: F6
     identical(result, Range { low, high }.rounded_to(@multiples))
   }
 
-  check_prediction(prediction, spread, @spread_rule)
+  if prediction_fault(prediction, spread, @spread_rule) is some(found) { fail found }
   @range_for(prediction, group, spread)
 }
 
